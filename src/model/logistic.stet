@@ -1,0 +1,63 @@
+// Logistic regression, trained by stochastic gradient descent with one step for each event.
+//
+// Replay repeats this arithmetic, so changing it, or even its order, changes saved models.
+pub module
+
+import ./events { Event, Feature }
+import ./hashing { SlotCount, slot_of }
+
+pub type Rate = F64 where 0.0 < it <= 1000.0
+pub type Decay = Int where it >= 1
+
+// These are fixed when a model is made.
+pub data Settings { slots: SlotCount, rate: Rate, decay: Decay }
+
+pub type Model {
+  pub readonly settings: Settings,
+  pub readonly event_count: Int,
+  pub readonly bias: F64,
+  pub readonly weights: List<F64>,
+}
+  claim @weights.size == @settings.slots and @event_count >= 0
+
+pub fn Model.new(settings: Settings) -> Model {
+  Model { settings, event_count: 0, bias: 0.0, weights: List.filled(settings.slots, 0.0) }
+}
+
+// The learning rate for the next event.
+pub fn Model.rate(self) -> F64 {
+  claim 0.0 <= result <= 1001.0
+
+  @settings.rate / (1.0 + F64(@event_count) / F64(@settings.decay)).sqrt()
+}
+
+// The probability that an event with these features is positive.
+pub fn Model.score(self, features: [Feature]) -> F64 {
+  var margin = @bias
+  for feature in features {
+    margin += @weights[slot_of(feature.name, @settings.slots)] * feature.value
+  }
+
+  1.0 / (1.0 + (-margin).exp())
+}
+
+fn Model.learn(edit self, event: Event) {
+  claim @event_count == old @event_count + 1
+  claim identical(@settings, old @settings)
+
+  target = if event.is_positive { 1.0 } else { 0.0 }
+  step = @rate() * (target - @score(event.features))
+  @bias += step
+  for feature in event.features {
+    @weights[slot_of(feature.name, @settings.slots)] += step * feature.value
+  }
+
+  @event_count += 1
+}
+
+pub fn Model.learn_all(edit self, batch: [Event]) {
+  claim @event_count == old @event_count + batch.size
+  claim identical(@settings, old @settings)
+
+  for event in batch { @learn(event) }
+}

@@ -1,0 +1,102 @@
+import random
+import ./events { Value, parse_labeled, parse_unlabeled }
+
+const usual = Settings { slots: 1024, rate: 0.5, decay: 100 }
+
+fn trained(settings: Settings, lines: [Text]) -> Model {
+  var model = Model.new(settings)
+  model.learn_all(lines.map(line => parse_labeled(line)))
+  model
+}
+
+fn Model.weight_of(self, name: Str) -> F64 { @weights[slot_of(name, @settings.slots)] }
+
+test "a new model has no opinion" { expect Model.new(usual).score(parse_unlabeled("a=5")) == 0.5 }
+
+test "an event moves the bias and its own weights, and no others" {
+  model = trained(usual, ["1 a=2 b=-1"])
+  expect (model.bias, model.weight_of("a"), model.weight_of("b")) == (0.25, 0.5, -0.25)
+  expect model.weights.count(weight => weight != 0.0) == 2
+}
+
+test "the values of a repeated name add up" {
+  expect trained(usual, ["0 a=1 a=2"]) == trained(usual, ["0 a=3"])
+}
+
+test "the rate shrinks with every event, and has halved after three times the decay" {
+  var model = Model.new(usual)
+  for _ in 0..300 {
+    earlier = model.rate()
+    model.learn(parse_labeled("1"))
+    expect 0.0 < model.rate() < earlier
+  }
+
+  expect model.rate() == 0.25
+}
+
+test "it learns how often each word is positive" {
+  var lines = List<Text>()
+  for i in 0..10_000 {
+    lines.push("{if i % 10 < 9 { 1 } else { 0 }} winner=1")
+    lines.push("{if i % 10 < 2 { 1 } else { 0 }} meeting=1")
+  }
+
+  model = trained(Settings { ..usual, rate: 0.1 }, lines)
+  expect model.score(parse_unlabeled("winner=1")).is_near(0.9, 0.005)
+  expect model.score(parse_unlabeled("meeting=1")).is_near(0.2, 0.005)
+}
+
+// The score was worked out separately, in Python. It's above 0.2 because a quarter of the last 500
+// meetings happen to be positive. If its bits ever change, old logs replay to other weights.
+test "a long, noisy run gives the same bits as it always has" {
+  var rng = random.new(7), lines = List<Text>()
+  for _ in 0..20_000 {
+    (word, chance) = if rng.below(2) == 0 { ("winner", 0.9) } else { ("meeting", 0.2) }
+    lines.push("{if rng.float() < chance { 1 } else { 0 }} {word}=1")
+  }
+
+  model = trained(Settings { ..usual, rate: 0.1 }, lines)
+  expect model.score(parse_unlabeled("meeting=1")) == 0.23815334637896995
+}
+
+test "it matches the textbook's dense version" (examples: List<(Bool, [i8; 3])>) {
+  var model = Model.new(usual), dense = [0.0; 4]
+  for t, (is_positive, values) in examples {
+    x = [F64(values[0]) / 128.0, F64(values[1]) / 128.0, F64(values[2]) / 128.0, 1.0]
+    label = if is_positive { 1 } else { 0 }
+    model.learn(parse_labeled("{label} a={x[0]} b={x[1]} c={x[2]}"))
+
+    odds = (dense[0] * x[0] + dense[1] * x[1] + dense[2] * x[2] + dense[3]).exp()
+    for i in 0..4 {
+      dense[i] -= 5.0 / F64(100 + t).sqrt() * (odds / (odds + 1.0) - F64(label)) * x[i]
+    }
+  }
+
+  found = [model.weight_of("a"), model.weight_of("b"), model.weight_of("c"), model.bias]
+  for i in 0..4 { expect (found[i] - dense[i]).abs() < 1e-9 }
+}
+
+test "how events are batched makes no difference" (first: List<Event>, second: List<Event>) {
+  var apart = Model.new(usual), together = Model.new(usual)
+  apart.learn_all(first)
+  apart.learn_all(second)
+  together.learn_all(first + second)
+  expect apart == together
+}
+
+table Extreme | value: Value {
+  highest     | 1e20
+  lowest      | -1e20
+  tiny        | 5e-324
+  zero        | 0.0
+}
+
+test "extreme events can't ruin the model" (examples: List<(Bool, List<(u8, Extreme)>)>) {
+  var model = Model.new(Settings { slots: 3, rate: 1000.0, decay: Int.max_value() })
+  for (is_positive, pairs) in examples {
+    features = pairs.map(((name, extreme)) => Feature { name: [name], value: extreme.value })
+    model.learn(Event { is_positive, features })
+    expect model.bias.is_finite() and model.weights.all(weight => weight.is_finite())
+    expect 0.0 <= model.score(features) <= 1.0
+  }
+}
