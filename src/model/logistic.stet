@@ -8,6 +8,11 @@ import ./hashing { SlotCount, slot_of }
 
 pub type Rate = F64 where 0.0 < it <= 1000.0
 pub type Decay = Int where it >= 1
+pub type Probability = F64 where 0.0 <= it <= 1.0
+
+// No weight is ever clamped. A change is so much smaller than this that rounding would lose it, so
+// no number of events can carry a weight past here.
+const max_weight = 1e45
 
 // These are fixed when a model is made.
 pub data Settings { slots: SlotCount, rate: Rate, decay: Decay }
@@ -19,6 +24,7 @@ pub type Model {
   pub readonly weights: List<F64>,
 }
   claim @weights.size == @settings.slots and @event_count >= 0
+  claim @bias.abs() <= max_weight and every weight in @weights { weight.abs() <= max_weight }
 
 pub fn Model.new(settings: Settings) -> Model {
   Model { settings, event_count: 0, bias: 0.0, weights: List.filled(settings.slots, 0.0) }
@@ -32,7 +38,7 @@ pub fn Model.rate(self) -> F64 {
 }
 
 // The probability that an event with these features is positive.
-pub fn Model.score(self, features: [Feature]) -> F64 {
+pub fn Model.score(self, features: [Feature]) -> Probability {
   var margin = @bias
   for feature in features {
     margin += @weights[slot_of(feature.name, @settings.slots)] * feature.value
@@ -41,15 +47,23 @@ pub fn Model.score(self, features: [Feature]) -> F64 {
   1.0 / (1.0 + (-margin).exp())
 }
 
+fn moved(weight: F64, change: F64) -> F64 {
+  proved require weight.abs() <= max_weight, change.abs() <= 1e24
+  claim result.abs() <= max_weight
+
+  weight + change
+}
+
 fn Model.learn(edit self, event: Event) {
   claim @event_count == old @event_count + 1
   claim identical(@settings, old @settings)
 
   target = if event.is_positive { 1.0 } else { 0.0 }
   step = @rate() * (target - @score(event.features))
-  @bias += step
+  @bias = moved(@bias, step)
   for feature in event.features {
-    @weights[slot_of(feature.name, @settings.slots)] += step * feature.value
+    slot = slot_of(feature.name, @settings.slots)
+    @weights[slot] = moved(@weights[slot], step * feature.value)
   }
 
   @event_count += 1
