@@ -69,9 +69,32 @@ fn Model.learn(edit self, event: Event) {
   @event_count += 1
 }
 
+fn Model.with_event(self, event: Event) -> Model {
+  var next = copy self
+  next.learn(event)
+  next
+}
+
+// The model that an uninterrupted run leaves, learning one event at a time.
+pub spec fn trained_on(model: Model, history: [Event]) -> Model {
+  last = history.last() else return model
+  trained_on(model, history[..history.size - 1]).with_event(last)
+}
+
 pub fn Model.learn_all(edit self, batch: [Event]) {
+  claim identical(self, trained_on(old self, batch))
   claim @event_count == old @event_count + batch.size
   claim identical(@settings, old @settings)
 
-  for event in batch { @learn(event) }
+  for at, event in batch {
+    invariant identical(self, trained_on(old self, batch[..at]))
+
+    @learn(event)
+  }
+}
+
+pub proof fn batching_is_ignored(model: Model, first: [Event], second: [Event]) {
+  claim identical(trained_on(trained_on(model, first), second), trained_on(model, first + second))
+
+  if second.size > 0 { batching_is_ignored(model, first, second[..second.size - 1]) }
 }
