@@ -3,6 +3,7 @@
 // Replay repeats this arithmetic, so changing it, or even its order, changes saved models.
 pub module
 
+import bytes { Bytes }
 import ./events { Event, Feature }
 import ./hashing { SlotCount, slot_of }
 
@@ -25,6 +26,8 @@ pub type Model {
 }
   claim @weights.size == @settings.slots and @event_count >= 0
   claim @bias.abs() <= max_weight and every weight in @weights { weight.abs() <= max_weight }
+
+pub Model is Bytes
 
 pub fn Model.new(settings: Settings) -> Model {
   Model { settings, event_count: 0, bias: 0.0, weights: List.filled(settings.slots, 0.0) }
