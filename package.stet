@@ -3,7 +3,9 @@ stet 55 sha384:26ddffcae810c9e652173bd82c143449b901fbec22662ef3d37be99e9c436ea6b
 // The model only computes, so nothing but its events can affect the weights.
 folder src/model restricted
 folder src/storage trusted
+folder src/command trusted
 
 // All that this program may access.
 limits src/main.stet
   may read args
+  may edit args

@@ -1,0 +1,19 @@
+// The command line. The comments here are printed by --help.
+pub module
+
+import cli
+import model/hashing { SlotCount }
+import model/logistic { Decay, Rate }
+
+// Trains a logistic regression model one event at a time, and keeps it in the folder MODEL.
+pub type Command =
+  | init(model: cli.File, Init)  // make a model that has learned nothing
+  | status(model: cli.File)      // print the settings, and how many events have been learned
+
+pub Command is cli.Cli
+
+pub data Init {
+  slots: SlotCount = 262_144,  // hash the names of features into N weights
+  rate: Rate = 0.1,            // start with this learning rate
+  decay: Decay = 1000,         // after t events, divide the rate by sqrt(1 + t / N)
+}
