@@ -36,7 +36,7 @@ fn describe(failure: store.Failure) -> Text {
     :no_model => "there's no model in that folder, so make one with `trainer init`"
     :exists => "there's already a model in that folder"
     :busy => "the model is busy in another process"
-    :disk(e) => e.operator_message()
+    :disk(message) => message
   }
 }
 

@@ -2,35 +2,36 @@
 pub module
 
 import error
-import model/logistic { Model, Settings }
+import io
+import model/events { Event }
+import model/logistic { Model, Settings, trained_on }
 import server/wal
 import ./records
 
 const log_name = "model"
 
-pub type Failure = no_model | exists | busy | disk(error.Error)
+pub type Failure = no_model | exists | busy | disk(message: Text)
 
-fn failure_of(take e: error.Error) -> Failure {
+fn failure_of(e: error.Error) -> Failure {
   match e.cause {
     :missing => :no_model
     :busy => :busy
-    else => :disk(e)
+    else => :disk(e.operator_message())
+  }
+}
+
+fn open_log(folder: Path, edit state: Model?) -> wal.BlockingLog {
+  wal.open_blocking(folder, log_name, record => records.replay(edit state, record)) catch e {
+    fail failure_of(e)
   }
 }
 
 // Makes a model that has learned nothing. It never replaces one.
 pub fn create(folder: Path, settings: Settings) fails Failure {
   var state: Model? = none
-  var log = wal.open_blocking(
-    folder,
-    log_name,
-    record => records.replay(edit state, record),
-  ) catch e {
-    fail failure_of(e)
-  }
-
+  var log = open_log(folder, edit state)
   if state is not none { fail Failure.exists }
-  log.append(records.snapshot_record(Model.new(settings))) catch e { fail Failure.disk(e) }
+  log.append(records.snapshot_record(Model.new(settings))) catch e { fail failure_of(e) }
 }
 
 // Replays the log without changing it.
@@ -41,4 +42,44 @@ pub fn load(folder: Path) -> Model fails Failure {
   }
 
   state else fail Failure.no_model
+}
+
+// A model that's open for training. Until it's dropped, no other process can train that model.
+pub unique type Store { log: wal.BlockingLog, pub readonly model: Model }
+
+// A snapshot is due when the log has grown by `snapshot_bytes`, or by the size of the last snapshot
+// if that's more.
+pub fn open(folder: Path, snapshot_bytes: Int) -> Store fails Failure {
+  // Opening a log creates it, which a mistyped folder mustn't do.
+  has_log = (io.exists("{folder}/{log_name}.0") or io.exists("{folder}/{log_name}.1")) catch e {
+    fail Failure.disk(e.text())
+  }
+
+  if not has_log { fail Failure.no_model }
+
+  var state: Model? = none
+  var log = open_log(folder, edit state)
+  model = state else fail Failure.no_model
+
+  // Otherwise we could report events as learned that a power failure would still take away.
+  if not log.repair() { fail Failure.disk("the disk has no room to recover the log") }
+  log.set_checkpoint_size(snapshot_bytes)
+  Store { log, model }
+}
+
+// Saves the events and then learns them. They're one record, so they cost one sync, and a crash
+// keeps all of them or none.
+pub fn Store.learn(edit self, batch: [Event]) fails Failure {
+  claim if succeeds { identical(@model, trained_on(old @model, batch)) }
+  claim if fails { identical(@model, old @model) }
+
+  // What's learned is logged, and just once.
+  claim if succeeds and batch.size > 0 { wal.BlockingLog.append returned _ }
+  claim before wal.BlockingLog.append(_, record) { record == records.batch_record(batch) }
+  claim wal.BlockingLog.append.calls.size <= 1
+
+  if batch.is_empty() { return }
+  @log.append(records.batch_record(batch)) catch e { fail failure_of(e) }
+  @model.learn_all(batch)
+  @log.checkpoint_if_due(put => put(records.snapshot_record(@model)))
 }
