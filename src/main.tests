@@ -1,5 +1,8 @@
 // These tests run the real main on a simulated machine.
-import server/scenarios { CommandResult, check_all_or_nothing, check_concurrent, run_command }
+import server/scenarios {
+  CommandResult, check_all_or_nothing, check_concurrent, power_loss, run_command, start_command,
+  wait, write_file,
+}
 
 const no_model = "trainer: there's no model in that folder, so make one with `trainer init`\n"
 
@@ -50,5 +53,80 @@ test "whatever fails, init makes a whole model or none" with scenarios {
 test "of two inits at once, one wins" with scenarios {
   with_tool(() => {
     check_concurrent("init m --slots 8", "init m --slots 9", reads: ["status m"], busy: ["busy"])
+  })
+}
+
+// Runs a test on a machine that has a small, new model in m.
+fn with_model(scene: fn()) {
+  with_tool(() => {
+    _ = output_of("init m --slots 16 --rate 0.5 --decay 3")
+    scene()
+  })
+}
+
+fn event_count() -> Int {
+  count = output_of("status m").lines()[0].trim_prefix("events ").to_int()
+  count else panic("status begins with the count")
+}
+
+test "training adds to a model, from a pipe or a file" with scenarios {
+  with_model(() => {
+    expect run_command("train m", input: "1 a=2 b=-1\n")
+      == CommandResult { stderr: "learned 1 event, 1 in all\n" }
+    expect output_of("weights m") == "bias 0.25\n1 -0.25\n10 0.5\n"  // b has slot 1, and a has 10.
+
+    write_file("more", "0 a=1\r\n\n \n1\n")
+    expect run_command("train m more") == CommandResult { stderr: "learned 2 events, 3 in all\n" }
+    expect run_command("train m") == CommandResult { stderr: "learned 0 events, 3 in all\n" }
+  })
+}
+
+test "a bad line stops training, and only the lines before it are learned" with scenarios {
+  (rest, message) = each(
+    ("0 a=1 b c\n1 a=1\n", `line 2, field 3 "b": a feature must be name=value`),
+    ("spam a=1\n1 a=1\n", `line 2, field 1 "spam": the label must be 0 or 1`),
+    ("0 a=1 b=0.2", "line 2 has no newline, so it may have been cut short"),
+  )
+  with_model(() => {
+    expect run_command("train m", input: "1 a=1\n{rest}")
+      == CommandResult { exit_code: 1, stderr: "trainer: {message}\n" }
+    expect output_of("weights m") == "bias 0.25\n10 0.25\n"
+  })
+}
+
+test "a bad field can't send commands to the terminal" with scenarios {
+  with_model(() => {
+    expect not run_command("train m", input: "1 \u{1b}[2J\n").stderr.has(0x1b)
+  })
+}
+
+test "training needs a model and its input" with scenarios {
+  with_model(() => {
+    expect run_command("train n", input: "1\n") == CommandResult { exit_code: 3, stderr: no_model }
+    expect run_command("train m x")
+      == CommandResult { exit_code: 2, stderr: "trainer: \"x\": no such file or folder\n" }
+  })
+}
+
+test "an event is saved as soon as its line is whole" with scenarios {
+  with_model(() => {
+    trainer = start_command("train m")
+    trainer.type_text("1 a=1\n0 b=1")
+    wait(1s)
+    power_loss()
+    expect event_count() == 1
+  })
+}
+
+test "two trainers at once take turns" with scenarios {
+  with_model(() => {
+    check_concurrent(
+      "train m",
+      "train m",
+      reads: ["weights m"],
+      busy: ["busy"],
+      first_input: "1 a=1\n",
+      second_input: "0 a=2\n",
+    )
   })
 }

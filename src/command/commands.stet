@@ -5,7 +5,9 @@ import io
 import system
 import model/logistic { Model, Settings }
 import storage/store
-import ./options { Command }
+import ./input { BadLine }
+import ./options { Command, Train }
+import ./training
 
 fn status(model: Model) -> Text {
   """
@@ -18,6 +20,26 @@ fn status(model: Model) -> Text {
     """
 }
 
+// Each number is printed in the fewest digits that read back as the same bits.
+fn print_weights(model: Model) {
+  io.with_stdout(add => {
+    add("bias {model.bias}\n")
+    for slot, weight in model.weights {
+      if weight != 0.0 { add("{slot} {weight}\n") }
+    }
+  })
+}
+
+fn train(folder: Path, options: Train) {
+  reader = io.reader_or_stdin(options.file?.path())
+  var opened = store.open(folder, options.snapshot_bytes)
+  known = opened.model.event_count
+  training.train(reader, edit opened)
+
+  total = opened.model.event_count
+  io.print_error("learned {(total - known).with_noun("event", "events")}, {total} in all")
+}
+
 fn dispatch(command: Command) {
   match command {
     :init(folder, init) => {
@@ -27,11 +49,23 @@ fn dispatch(command: Command) {
         decay: init.decay,
       })
     }
+    :train(folder, options) => train(folder.path(), options)
     :status(folder) => io.write_stdout(status(store.load(folder.path())))
+    :weights(folder) => print_weights(store.load(folder.path()))
   }
 }
 
-fn describe(failure: store.Failure) -> Text {
+fn describe_line(line: BadLine) -> Text {
+  match line.reason {
+    :field(field) => {
+      shown = field.text.utf8_lossy()
+      "line {line.number}, field {field.number} \"{shown}\": {field.problem.message}"
+    }
+    :no_newline => "line {line.number} has no newline, so it may have been cut short"
+  }
+}
+
+fn describe_failure(failure: store.Failure) -> Text {
   match failure {
     :no_model => "there's no model in that folder, so make one with `trainer init`"
     :exists => "there's already a model in that folder"
@@ -47,8 +81,9 @@ fn report(exit_code: u8, message: Str) -> u8 {
 pub fn run(command: Command) -> u8 {
   dispatch(command) catch e {
     return match e {
+      BadLine(line) => report(1, describe_line(line))
       io.Error(failure) => report(2, failure.text())
-      store.Failure(failure) => report(3, describe(failure))
+      store.Failure(failure) => report(3, describe_failure(failure))
     }
   }
 

@@ -1,8 +1,12 @@
 // Reads lines in groups, as they arrive.
 import io
+import model/events { BadField }
 
 // Lines are counted from 1. Only the last one can lack its newline.
 pub data Line { number: Int, text: List<u8>, has_newline: Bool }
+
+pub type Reason = field(BadField) | no_newline
+pub data BadLine { number: Int, reason: Reason }
 
 const byte_order_mark: [u8] = [0xef, 0xbb, 0xbf]
 

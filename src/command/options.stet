@@ -7,8 +7,10 @@ import model/logistic { Decay, Rate }
 
 // Trains a logistic regression model one event at a time, and keeps it in the folder MODEL.
 pub type Command =
-  | init(model: cli.File, Init)  // make a model that has learned nothing
-  | status(model: cli.File)      // print the settings, and how many events have been learned
+  | init(model: cli.File, Init)    // make a model that has learned nothing
+  | train(model: cli.File, Train)  // learn from lines such as `1 free=2 winner=1`
+  | status(model: cli.File)        // print the settings, and how many events have been learned
+  | weights(model: cli.File)       // print the bias, and each slot whose weight isn't zero
 
 pub Command is cli.Cli
 
@@ -17,3 +19,12 @@ pub data Init {
   rate: Rate = 0.1,            // start with this learning rate
   decay: Decay = 1000,         // after t events, divide the rate by sqrt(1 + t / N)
 }
+
+pub type ByteCount = Int where it >= 1
+
+pub data Train {
+  file: cli.File?,                        // or else standard input
+  snapshot_bytes: ByteCount = 4_194_304,  // let the log grow by at least N bytes between snapshots
+}
+
+Train is cli.Cli { file as "FILE" }
