@@ -130,3 +130,48 @@ test "two trainers at once take turns" with scenarios {
     )
   })
 }
+
+// After `1 a=2 b=-1`, these have the margins 0.75, 0.25 and 0.
+const unlabeled = "a=1\n\nb=1"
+const scores = "0.679178699175393\n0.5621765008857981\n0.5\n"
+
+test "each line gets a score, and the model stays as it was" with scenarios {
+  with_model(() => {
+    _ = output_of("train m", "1 a=2 b=-1\n")
+    write_file("questions", unlabeled)
+    expect run_command("score m", input: unlabeled) == CommandResult { stdout: scores }
+    expect run_command("score m questions") == CommandResult { stdout: scores }
+    expect event_count() == 1
+  })
+}
+
+test "a bad line stops scoring" with scenarios {
+  with_model(() => {
+    expect run_command("score m", input: "a=1\na=1 =2\na=1\n") == CommandResult {
+      exit_code: 1,
+      stdout: "0.5\n",
+      stderr: "trainer: line 2, field 2 \"=2\": the name is empty\n",
+    }
+  })
+}
+
+test "a line is scored as soon as it arrives" with scenarios {
+  with_model(() => {
+    scorer = start_command("score m")
+    scorer.type_text("a=1\n")
+    wait(1s)
+    expect scorer.stdout() == "0.5\n"
+  })
+}
+
+test "a model can be scored while it's trained, even during a snapshot" with scenarios {
+  training = "train m --snapshot-bytes 1"
+  event = "1 {"a".repeat(1000)}=1\n"
+  with_model(() => {
+    if each(true, false) {
+      check_concurrent(training, "score m", ["weights m"], first_input: event, second_input: "\n")
+    } else {
+      check_concurrent("score m", training, ["weights m"], first_input: "\n", second_input: event)
+    }
+  })
+}

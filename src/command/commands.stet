@@ -7,6 +7,7 @@ import model/logistic { Model, Settings }
 import storage/store
 import ./input { BadLine }
 import ./options { Command, Train }
+import ./scoring
 import ./training
 
 fn status(model: Model) -> Text {
@@ -50,6 +51,9 @@ fn dispatch(command: Command) {
       })
     }
     :train(folder, options) => train(folder.path(), options)
+    :score(folder, options) => {
+      scoring.score(io.reader_or_stdin(options.file?.path()), store.load(folder.path()))
+    }
     :status(folder) => io.write_stdout(status(store.load(folder.path())))
     :weights(folder) => print_weights(store.load(folder.path()))
   }

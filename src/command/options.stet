@@ -9,6 +9,7 @@ import model/logistic { Decay, Rate }
 pub type Command =
   | init(model: cli.File, Init)    // make a model that has learned nothing
   | train(model: cli.File, Train)  // learn from lines such as `1 free=2 winner=1`
+  | score(model: cli.File, Score)  // print a probability for each line such as `free=1`
   | status(model: cli.File)        // print the settings, and how many events have been learned
   | weights(model: cli.File)       // print the bias, and each slot whose weight isn't zero
 
@@ -28,3 +29,9 @@ pub data Train {
 }
 
 Train is cli.Cli { file as "FILE" }
+
+pub data Score {
+  file: cli.File?,  // or else standard input
+}
+
+Score is cli.Cli { file as "FILE" }

@@ -1,6 +1,7 @@
 // Keeps a model in a folder, as a write-ahead log that begins with a snapshot.
 pub module
 
+import backoff
 import error
 import io
 import model/events { Event }
@@ -34,10 +35,22 @@ pub fn create(folder: Path, settings: Settings) fails Failure {
   log.append(records.snapshot_record(Model.new(settings))) catch e { fail failure_of(e) }
 }
 
-// Replays the log without changing it.
-pub fn load(folder: Path) -> Model fails Failure {
+fn read_log(folder: Path) -> Model? {
   var state: Model? = none
-  wal.read(folder, log_name, record => records.replay(edit state, record)) catch e {
+  wal.read(folder, log_name, record => records.replay(edit state, record))
+  state
+}
+
+// Replays the log without changing it or holding up a trainer. If that takes a snapshot meanwhile,
+// the read has to start again.
+pub fn load(folder: Path) -> Model fails Failure {
+  state = backoff.retry(
+    () => read_log(folder),
+    should_retry: e => e.cause is :busy,
+    max_attempts: 100,
+    first_delay: 1ms,
+    max_delay: 100ms,
+  ) catch e {
     fail failure_of(e)
   }
 
