@@ -1,7 +1,9 @@
 // These tests run the real main on a simulated machine.
+import model/events { parse_labeled }
+import model/logistic { Model, Settings }
 import server/scenarios {
-  CommandResult, check_all_or_nothing, check_concurrent, power_loss, run_command, start_command,
-  wait, write_file,
+  CommandResult, check_all_or_nothing, check_concurrent, power_loss, run_command, set_disk_fault,
+  start_command, wait, write_file,
 }
 
 const no_model = "trainer: there's no model in that folder, so make one with `trainer init`\n"
@@ -173,5 +175,88 @@ test "a model can be scored while it's trained, even during a snapshot" with sce
     } else {
       check_concurrent("score m", training, ["weights m"], first_input: "\n", second_input: event)
     }
+  })
+}
+
+test "--after skips what has been learned, and refuses a gap" with scenarios {
+  with_model(() => {
+    _ = output_of("train m", "1 a=1\n0 b=1\n")
+    expect run_command("train m --after 3", input: "1 c=1\n") == CommandResult {
+      exit_code: 2,
+      stderr: "trainer: --after is 3, but the model is only at 2\n",
+    }
+
+    expect run_command("train m --after 1", input: "\n0 b=1\n1 c=1\n")
+      == CommandResult { stderr: "learned 1 event, 3 in all\n" }
+    expect run_command("train m --after 0", input: "1 a=1\n")
+      == CommandResult { stderr: "learned 0 events, 3 in all\n" }
+    expect output_of("weights m") == unbroken_weights(["1 a=1\n", "0 b=1\n", "1 c=1\n"])
+  })
+}
+
+// What `weights m` should print after these lines, worked out in memory with no log.
+fn unbroken_weights(lines: [Text]) -> Text {
+  var model = Model.new(Settings { slots: 16, rate: 0.5, decay: 3 })
+  model.learn_all(lines.map(line => parse_labeled(line)))
+
+  var printed = "bias {model.bias}\n"
+  for slot, weight in model.weights {
+    if weight != 0.0 { printed.add("{slot} {weight}\n") }
+  }
+
+  printed
+}
+
+// The long names make the log outgrow the last snapshot, so that another is due.
+fn long_event(i: Int) -> Text { "{i % 2} a=0.{i}7 b{i}=-1.3 {"c".repeat(400)}=0.1\n" }
+
+test "whatever fails, an event is learned whole or not at all" with scenarios {
+  snapshot_bytes = each(1, 1_000_000)
+  with_model(() => {
+    _ = output_of("train m", long_event(0))
+    check_all_or_nothing(
+      "train m --after 1 --snapshot-bytes {snapshot_bytes}",
+      input: long_event(1),
+      reads: ["status m", "weights m"],
+      // If the old log can't be emptied after a snapshot, it stays, but it's never replayed.
+      ignored_files: ["m/model.0"],
+    )
+  })
+}
+
+test "whatever fails, the weights are those of an unbroken run" with scenarios {
+  set_time_limit(120s)
+  lines = [0, 1, 2, 3].map(long_event)
+  with_model(() => {
+    exit_code = simulate(() => {
+      trainer = start_command("train m --snapshot-bytes 1")
+      for line in lines {
+        trainer.type_text(line)
+        wait(100ms)
+      }
+
+      trainer.close_input()
+      trainer.wait_for_exit(1m)
+    })
+
+    power_loss()
+    survivors = event_count()
+    if exit_code == 0 { expect survivors == lines.size }
+    expect output_of("weights m") == unbroken_weights(lines[..survivors])
+
+    _ = output_of("train m --after 0", lines.join(""))
+    expect output_of("weights m") == unbroken_weights(lines)
+    expect event_count() == lines.size
+  })
+}
+
+test "a full disk is reported, and training can go on later" with scenarios {
+  with_model(() => {
+    set_disk_fault(:full)
+    expect run_command("train m", input: long_event(0)).exit_code == 3
+    set_disk_fault(:ok)
+    expect event_count() == 0
+    _ = output_of("train m", long_event(0))
+    expect output_of("weights m") == unbroken_weights([long_event(0)])
   })
 }

@@ -35,10 +35,12 @@ fn train(folder: Path, options: Train) {
   reader = io.reader_or_stdin(options.file?.path())
   var opened = store.open(folder, options.snapshot_bytes)
   known = opened.model.event_count
-  training.train(reader, edit opened)
+  training.train(reader, edit opened, options.after else known)
 
   total = opened.model.event_count
-  io.print_error("learned {(total - known).with_noun("event", "events")}, {total} in all")
+  io.print_error(
+    "learned {(total - known).with_noun("event", "events")}, {total.with_commas()} in all"
+  )
 }
 
 fn dispatch(command: Command) {
@@ -86,6 +88,7 @@ pub fn run(command: Command) -> u8 {
   dispatch(command) catch e {
     return match e {
       BadLine(line) => report(1, describe_line(line))
+      training.Gap(gap) => report(2, "--after is {gap.after}, but the model is only at {gap.known}")
       io.Error(failure) => report(2, failure.text())
       store.Failure(failure) => report(3, describe_failure(failure))
     }

@@ -21,10 +21,12 @@ pub data Init {
   decay: Decay = 1000,         // after t events, divide the rate by sqrt(1 + t / N)
 }
 
+pub type EventCount = Int where it >= 0
 pub type ByteCount = Int where it >= 1
 
 pub data Train {
-  file: cli.File?,                        // or else standard input
+  file: cli.File?,  // or else standard input
+  after: EventCount?,  // the input follows event N, so skip what's been learned of it
   snapshot_bytes: ByteCount = 4_194_304,  // let the log grow by at least N bytes between snapshots
 }
 

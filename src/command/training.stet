@@ -3,6 +3,10 @@ import io
 import model/events { Event }
 import storage/store { Store }
 import ./input { BadLine, Line }
+import ./options { EventCount }
+
+// The input follows events that the model doesn't have.
+pub data Gap { known: Int, after: Int }
 
 // Returns none for a blank line.
 fn event_in(line: Line) -> Event? {
@@ -16,8 +20,8 @@ fn event_in(line: Line) -> Event? {
   }
 }
 
-// Learns every event up to the first bad line.
-fn learn_lines(edit store: Store, lines: [Line]) {
+// Learns every event up to the first bad line, once `to_skip` of them have been passed over.
+fn learn_lines(edit store: Store, lines: [Line], edit to_skip: Int) {
   var batch = List<Event>()
   for line in lines {
     found = event_in(line) catch bad {
@@ -25,12 +29,19 @@ fn learn_lines(edit store: Store, lines: [Line]) {
       fail bad
     }
 
-    if found is some(event) { batch.push(event) }
+    event = found else continue
+    if to_skip > 0 { to_skip -= 1 } else { batch.push(event) }
   }
 
   store.learn(batch)
 }
 
-pub fn train(take reader: io.Reader, edit store: Store) {
-  input.each_group(reader, lines => learn_lines(edit store, lines))
+// The input follows the model's first `after` events. Whatever the model has learned beyond those
+// is taken to be the start of this input, from a run that was interrupted.
+pub fn train(take reader: io.Reader, edit store: Store, after: EventCount) {
+  known = store.model.event_count
+  if after > known { fail Gap { known, after } }
+
+  var to_skip = known - after
+  input.each_group(reader, lines => learn_lines(edit store, lines, edit to_skip))
 }
