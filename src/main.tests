@@ -260,3 +260,36 @@ test "a full disk is reported, and training can go on later" with scenarios {
     expect output_of("weights m") == unbroken_weights([long_event(0)])
   })
 }
+
+test "a question among the events is answered by the model of that moment" with scenarios {
+  input = "? a=1\n1 a=2 b=-1\n? a=1\n ?\n?\tb=1\n1 a=1\n"
+  with_model(() => {
+    expect run_command("train m", input: input)
+      == CommandResult { stdout: "0.5\n{scores}", stderr: "learned 2 events, 2 in all\n" }
+    expect output_of("weights m") == unbroken_weights(["1 a=2 b=-1", "1 a=1"])
+  })
+}
+
+test "a question's fields are counted from its question mark" with scenarios {
+  with_model(() => {
+    expect run_command("train m", input: "? a=1 b\n").stderr
+      == "trainer: line 1, field 3 \"b\": a feature must be name=value\n"
+    expect run_command("train m", input: "?a=1\n").stderr
+      == "trainer: line 1, field 1 \"?a=1\": the label must be 0 or 1\n"
+  })
+}
+
+test "--after skips the questions among the events that it skips" with scenarios {
+  with_model(() => {
+    _ = output_of("train m", "1 a=2 b=-1\n")
+    expect output_of("train m --after 0", "? a=1\n1 a=2 b=-1\n? b=1\n") == "0.5\n"
+  })
+}
+
+test "whatever fails, an answer means that the events before it are saved" with scenarios {
+  with_model(() => {
+    result = simulate(() => run_command("train m", input: "1 a=1\n?\n0 b=1\n?\n"))
+    power_loss()
+    expect event_count() >= result.stdout.lines().size
+  })
+}

@@ -8,7 +8,7 @@ import model/logistic { Decay, Rate }
 // Trains a logistic regression model one event at a time, and keeps it in the folder MODEL.
 pub type Command =
   | init(model: cli.File, Init)    // make a model that has learned nothing
-  | train(model: cli.File, Train)  // learn from lines such as `1 free=2 winner=1`
+  | train(model: cli.File, Train)  // learn from `1 free=2 winner=1`, and score `? free=1`
   | score(model: cli.File, Score)  // print a probability for each line such as `free=1`
   | status(model: cli.File)        // print the settings, and how many events have been learned
   | weights(model: cli.File)       // print the bias, and each slot whose weight isn't zero

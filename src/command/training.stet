@@ -1,6 +1,6 @@
-// The train command, which feeds lines to a store.
+// The train command, which feeds lines to a store, and answers the questions among them.
 import io
-import model/events { Event }
+import model/events { BadField, Event, Feature }
 import storage/store { Store }
 import ./input { BadLine, Line }
 import ./options { EventCount }
@@ -8,29 +8,49 @@ import ./options { EventCount }
 // The input follows events that the model doesn't have.
 pub data Gap { known: Int, after: Int }
 
+type Request = learn(Event) | score(List<Feature>)
+
+// A question has `?` in place of a label.
+fn parse_request(text: [u8]) -> Request {
+  if text.words().first() != "?".bytes { return :learn(events.parse_labeled(text)) }
+
+  features = events.parse_unlabeled(text.trim_start()[1..]) catch field {
+    fail BadField { ..field, number: field.number + 1 }
+  }
+
+  :score(features)
+}
+
 // Returns none for a blank line.
-fn event_in(line: Line) -> Event? {
+fn request_in(line: Line) -> Request? {
   if line.text.trim().is_empty() { return none }
 
   // A feeder that's killed can stop in the middle of a line, and what's left may well parse.
   if not line.has_newline { fail BadLine { number: line.number, reason: :no_newline } }
 
-  events.parse_labeled(line.text) catch field {
+  parse_request(line.text) catch field {
     fail BadLine { number: line.number, reason: :field(field) }
   }
 }
 
-// Learns every event up to the first bad line, once `to_skip` of them have been passed over.
-fn learn_lines(edit store: Store, lines: [Line], edit to_skip: Int) {
+// Handles every line up to the first bad one, once `to_skip` events have been passed over.
+fn handle_lines(edit store: Store, lines: [Line], edit to_skip: Int) {
   var batch = List<Event>()
   for line in lines {
-    found = event_in(line) catch bad {
+    request = request_in(line) catch bad {
       store.learn(batch)
       fail bad
     }
 
-    event = found else continue
-    if to_skip > 0 { to_skip -= 1 } else { batch.push(event) }
+    match take request else continue {
+      :learn(event) => if to_skip > 0 { to_skip -= 1 } else { batch.push(event) }
+
+      // While events are being skipped, the model is further on than the one that was asked.
+      :score(features) => if to_skip == 0 {
+        store.learn(replace(edit batch, []))
+        io.write_stdout("{store.model.score(features)}\n")
+      }
+    }
   }
 
   store.learn(batch)
@@ -43,5 +63,5 @@ pub fn train(take reader: io.Reader, edit store: Store, after: EventCount) {
   if after > known { fail Gap { known, after } }
 
   var to_skip = known - after
-  input.each_group(reader, lines => learn_lines(edit store, lines, edit to_skip))
+  input.each_group(reader, lines => handle_lines(edit store, lines, edit to_skip))
 }
