@@ -1,6 +1,23 @@
 #!/bin/sh
-# Tries each command of the built program, $PROGRAM. It runs in an empty folder.
+# Runs README.md's example, and damages its log, with the built program, $PROGRAM.
 set -eu
 
 "$PROGRAM" init spam
-"$PROGRAM" status spam | grep -qx 'events 0'
+printf '1 free=2 winner=1\n0 meeting=1 agenda=1\n' | "$PROGRAM" train spam 2> err
+echo 'learned 2 events, 2 in all' | diff - err
+
+printf 'free=1 winner=1\nmeeting=1\n' | "$PROGRAM" score spam > scores
+awk 'NR == 1 && $1 > 0.5 || NR == 2 && $1 < 0.5 { right++ } END { exit right != 2 }' scores
+"$PROGRAM" status spam | grep -qx 'events 2'
+[ "$("$PROGRAM" weights spam | wc -l)" -eq 5 ]
+
+# A damaged snapshot is reported, and is neither used nor written over.
+printf X | dd of=spam/model.0 bs=1 seek=100000 conv=notrunc 2> /dev/null
+cp spam/model.0 damaged
+for command in score train init; do
+  code=0
+  "$PROGRAM" $command spam < /dev/null 2> err || code=$?
+  [ $code -eq 3 ]
+  grep -q damaged err
+done
+cmp damaged spam/model.0
