@@ -8,12 +8,28 @@
   names that share a slot.
 - **Should a bad line stop training, or be skipped?** It stops it, with the events before it saved.
   Learning can't be undone, so the line can then be mended and learned in its proper place.
+- **Is a last line with no newline an event?** `train` refuses it, since a feeder that's killed can
+  leave `1 a=0.2` of `1 a=0.25 b=1`. `score` accepts it, as it saves nothing.
 
 ## What must always hold
 1. After a crash, my weights are bit for bit what an uninterrupted run over the same events would
    have left.
 2. An event is learned whole or not at all, and in the order that I gave.
-3. An event that I was told is learned is never lost.
+3. An event is never lost once `train` has finished, or has answered a question that came after it.
 4. A feature's name always gets the same slot, and that slot is in the table.
 5. A line gives its label with all of its features, or an error that names its first bad field.
 6. No event can ruin my model: the weights stay finite, and a score is between 0 and 1.
+
+## Other rules
+- A name is any bytes but white space and `=`, and its case matters. The values of a repeated name add up.
+- The bias is kept apart from the table, so no name shares it.
+- A model's settings never change, and `init` never replaces a model.
+- Fields are counted from 1, and the label or the `?` is the first.
+- `train` skips a blank line. `score` answers it from the bias alone, so answers line up with lines.
+- Lines may end in CR LF, and a byte-order mark at the start of the input is dropped.
+- A bad line stops `score` too, once the lines before it are answered.
+- A second `train` on a model is refused as busy while the first is running.
+- `--after` goes by the count of events, and doesn't compare them. It skips the `?` lines among the
+  events that it skips, and refuses a count that the model hasn't reached.
+- `status`, `score` and `weights` may see events that are written but not yet synced, which a power
+  loss could still take away.
