@@ -57,7 +57,7 @@ pub fn load(folder: Path) -> Model fails Failure {
   state else fail Failure.no_model
 }
 
-// A model that's open for training. Until it's dropped, no other process can train that model.
+// A model that's open for training. While it is, no other process can train that model.
 pub unique type Store { log: wal.BlockingLog, pub readonly model: Model }
 
 // A snapshot is due when the log has grown by `snapshot_bytes`, or by the size of the last snapshot
