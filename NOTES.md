@@ -10,6 +10,9 @@
   Learning can't be undone, so the line can then be mended and learned in its proper place.
 - **Is a last line with no newline an event?** `train` refuses it, since a feeder that's killed can
   leave `1 a=0.2` of `1 a=0.25 b=1`. `score` accepts it, as it saves nothing.
+- **Should a folder that has lost one of its two files still be used?** Every command refuses it,
+  and names the file. What's left can't show whether the lost one was newer, and after a crash it
+  may hold an older model. To go on with what's left, make an empty file of that name.
 
 ## What must always hold
 1. After a crash, my weights are bit for bit what an uninterrupted run over the same events would

@@ -2,8 +2,8 @@
 import model/events { parse_labeled }
 import model/logistic { Model, Settings }
 import server/scenarios {
-  CommandResult, check_all_or_nothing, check_concurrent, power_loss, run_command, set_disk_fault,
-  start_command, wait, write_file,
+  CommandResult, check_all_or_nothing, check_concurrent, power_loss, read_file_bytes, remove_file,
+  run_command, set_disk_fault, start_command, wait, write_file,
 }
 
 const no_model = "trainer: there's no model in that folder, so make one with `trainer init`\n"
@@ -291,5 +291,67 @@ test "whatever fails, an answer means that the events before it are saved" with 
     result = simulate(() => run_command("train m", input: "1 a=1\n?\n0 b=1\n?\n"))
     power_loss()
     expect event_count() >= result.stdout.lines().size
+  })
+}
+
+// Leaves three events in m, of which a snapshot has moved two from model.0 to model.1. Returns what
+// model.0 held before that.
+fn train_past_a_snapshot() -> List<u8> {
+  _ = output_of("train m", long_event(0))
+  old_log = read_file_bytes("m/model.0") else panic("init made it")
+  _ = output_of("train m --snapshot-bytes 1", long_event(1))
+  _ = output_of("train m", long_event(2))
+  old_log
+}
+
+fn lost_file(name: Str) -> CommandResult {
+  CommandResult {
+    exit_code: 3,
+    stderr: "trainer: the folder has lost {name}, which may have had the latest events. Restore "
+      + "the folder from a backup, or make an empty {name} to go on with what's left\n",
+  }
+}
+
+test "every command says which file a folder has lost, and changes nothing" with scenarios {
+  (lost, kept) = each(("model.0", "model.1"), ("model.1", "model.0"))
+  has_snapshot = each(false, true)
+  with_model(() => {
+    if has_snapshot { _ = train_past_a_snapshot() }
+    remove_file("m/{lost}")
+    contents = read_file_bytes("m/{kept}")
+    for command in ["status", "weights", "score", "train", "init"] {
+      expect run_command("{command} m", input: "1 a=1\n") == lost_file(lost)
+    }
+
+    expect read_file_bytes("m/{lost}") is none and read_file_bytes("m/{kept}") == contents
+  })
+}
+
+test "training doesn't go back to an old log when the newer file is lost" with scenarios {
+  with_model(() => {
+    write_file("m/model.0", train_past_a_snapshot())  // As if a crash came before it was emptied.
+    expect event_count() == 3
+
+    remove_file("m/model.1")
+    expect run_command("train m", input: "1 a=1\n") == lost_file("model.1")
+  })
+}
+
+test "an empty file can stand in for the unused one" with scenarios {
+  with_model(() => {
+    _ = train_past_a_snapshot()
+    write_file("m/model.0", "")
+    _ = output_of("train m", long_event(3))
+    expect output_of("weights m") == unbroken_weights([0, 1, 2, 3].map(long_event))
+  })
+}
+
+test "an empty file in place of the one in use isn't taken for a new folder" with scenarios {
+  command = each("status", "train", "init")
+  with_model(() => {
+    _ = train_past_a_snapshot()
+    write_file("m/model.1", "")
+    result = run_command("{command} m")
+    expect result.exit_code == 3 and result.stderr.contains("damaged")
   })
 }

@@ -10,8 +10,9 @@ import server/wal
 import ./records
 
 const log_name = "model"
+const log_files: List<Text> = ["{log_name}.0", "{log_name}.1"]
 
-pub type Failure = no_model | exists | busy | disk(message: Text)
+pub type Failure = no_model | exists | busy | lost_file(name: Text) | disk(message: Text)
 
 fn failure_of(e: error.Error) -> Failure {
   match e.cause {
@@ -21,7 +22,24 @@ fn failure_of(e: error.Error) -> Failure {
   }
 }
 
+// It's none if there's no such file.
+fn file_size(folder: Path, name: Str) -> Int? {
+  stat = io.stat("{folder}/{name}") catch e { fail Failure.disk(e.text()) }
+  stat?.size
+}
+
+// The log makes both of its files before it writes to either. If one has gone, opening the log
+// would make it again, and might then replay an old snapshot that a crash had left in the other.
+fn check_no_file_is_lost(folder: Path) {
+  for i in 0..2 {
+    is_written = (file_size(folder, log_files[i]) else 0) > 0
+    other = log_files[1 - i]
+    if is_written and file_size(folder, other) is none { fail Failure.lost_file(other) }
+  }
+}
+
 fn open_log(folder: Path, edit state: Model?) -> wal.BlockingLog {
+  check_no_file_is_lost(folder)
   wal.open_blocking(folder, log_name, record => records.replay(edit state, record)) catch e {
     fail failure_of(e)
   }
@@ -44,6 +62,7 @@ fn read_log(folder: Path) -> Model? {
 // Replays the log without changing it or holding up a trainer. If that takes a snapshot meanwhile,
 // the read has to start again.
 pub fn load(folder: Path) -> Model fails Failure {
+  check_no_file_is_lost(folder)
   state = backoff.retry(
     () => read_log(folder),
     should_retry: e => e.cause is :busy,
@@ -64,11 +83,7 @@ pub unique type Store { log: wal.BlockingLog, pub readonly model: Model }
 // if that's more.
 pub fn open(folder: Path, snapshot_bytes: Int) -> Store fails Failure {
   // Opening a log creates it, which a mistyped folder mustn't do.
-  has_log = (io.exists("{folder}/{log_name}.0") or io.exists("{folder}/{log_name}.1")) catch e {
-    fail Failure.disk(e.text())
-  }
-
-  if not has_log { fail Failure.no_model }
+  if log_files.all(name => file_size(folder, name) is none) { fail Failure.no_model }
 
   var state: Model? = none
   var log = open_log(folder, edit state)
