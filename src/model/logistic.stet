@@ -30,20 +30,35 @@ pub type Model {
 pub Model is Bytes
 
 pub fn Model.new(settings: Settings) -> Model {
+  claim identical(result.settings, settings) and result.event_count == 0
+  claim result.bias == 0.0 and every weight in result.weights { weight == 0.0 }
+
   Model { settings, event_count: 0, bias: 0.0, weights: List.filled(settings.slots, 0.0) }
 }
 
 // The learning rate for the next event.
 pub fn Model.rate(self) -> F64 {
   claim 0.0 <= result <= 1001.0
+  claim identical(result, @settings.rate / (1.0 + F64(@event_count) / F64(@settings.decay)).sqrt())
 
   @settings.rate / (1.0 + F64(@event_count) / F64(@settings.decay)).sqrt()
 }
 
+// The bias, plus each feature's value times the weight in its slot, added in order.
+spec fn margin_of(model: Model, features: [Feature]) -> F64 {
+  last = features.last() else return model.bias
+  weight = model.weights[slot_of(last.name, model.settings.slots)]
+  margin_of(model, features[..features.size - 1]) + weight * last.value
+}
+
 // The probability that an event with these features is positive.
 pub fn Model.score(self, features: [Feature]) -> Probability {
+  claim identical(result, 1.0 / (1.0 + (-margin_of(self, features)).exp()))
+
   var margin = @bias
-  for feature in features {
+  for at, feature in features {
+    invariant identical(margin, margin_of(self, features[..at]))
+
     margin += @weights[slot_of(feature.name, @settings.slots)] * feature.value
   }
 
@@ -57,14 +72,41 @@ fn moved(weight: F64, change: F64) -> F64 {
   weight + change
 }
 
+// What a slot's weight becomes, when each feature in that slot adds `step` times its value.
+spec fn weight_after(model: Model, slot: Int, features: [Feature], step: F64) -> F64 {
+  require 0 <= slot < model.weights.size
+
+  last = features.last() else return model.weights[slot]
+  weight = weight_after(model, slot, features[..features.size - 1], step)
+  if slot_of(last.name, model.settings.slots) == slot { weight + step * last.value } else { weight }
+}
+
 fn Model.learn(edit self, event: Event) {
+  // The step is the rate times the error, both from before the event. The bias takes all of it.
+  spec error = (if event.is_positive { 1.0 } else { 0.0 }) - (old @score(event.features))
+  spec full_step = (old @rate()) * error
+  claim identical(@bias, old @bias + full_step)
+  claim every slot, weight in @weights {
+    identical(weight, weight_after(old self, slot, event.features, full_step))
+  }
+
+  // An event never disturbs what was learned about names in other slots.
+  claim every slot, weight in @weights {
+    identical(weight, old @weights[slot])
+      or any feature in event.features { slot_of(feature.name, @settings.slots) == slot }
+  }
+
   claim @event_count == old @event_count + 1
   claim identical(@settings, old @settings)
 
   target = if event.is_positive { 1.0 } else { 0.0 }
   step = @rate() * (target - @score(event.features))
   @bias = moved(@bias, step)
-  for feature in event.features {
+  for at, feature in event.features {
+    invariant every each, weight in @weights {
+      identical(weight, weight_after(old self, each, event.features[..at], step))
+    }
+
     slot = slot_of(feature.name, @settings.slots)
     @weights[slot] = moved(@weights[slot], step * feature.value)
   }

@@ -100,3 +100,39 @@ test "extreme events can't ruin the model" (examples: List<(Bool, List<(u8, Extr
     expect 0.0 <= model.score(features) <= 1.0
   }
 }
+
+// The prover can't follow numbers this large, or `exp`. No run that a test has time for gets here.
+test "the largest weights that a model can have still give a score" {
+  weight = each(max_weight, -max_weight)
+  (first, second) = (each(Extreme.all), each(Extreme.all))
+  var model = Model {
+    settings: Settings { ..usual, slots: 1 },
+    event_count: 0,
+    bias: weight,
+    weights: [weight],
+  }
+
+  features = List.filled(1000, Feature { name: "a".bytes, value: first.value })
+    + List.filled(1000, Feature { name: "b".bytes, value: second.value })
+  expect 0.0 <= model.score(features) <= 1.0
+
+  model.learn(Event { is_positive: each(true, false), features })
+  expect model.bias == weight and model.weights == [weight]
+}
+
+test "learning an event moves its score toward its label" (
+  history: List<Event>,
+  is_positive: Bool,
+  value: i8,
+) {
+  var model = Model.new(usual)
+  model.learn_all(history)
+  features = parse_unlabeled("a={value}")
+  earlier = model.score(features)
+  model.learn(Event { is_positive, features })
+  expect if is_positive {
+    model.score(features) >= earlier
+  } else {
+    model.score(features) <= earlier
+  }
+}
