@@ -1,6 +1,6 @@
 // The train command, which feeds lines to a store, and answers the questions among them.
 import io
-import model/events { BadField, Event, Feature }
+import model/events { Event, Request }
 import storage/store { Store }
 import ./input { BadLine, Line }
 import ./options { EventCount }
@@ -8,27 +8,25 @@ import ./options { EventCount }
 // The input follows events that the model doesn't have.
 pub data Gap { known: Int, after: Int }
 
-type Request = learn(Event) | score(List<Feature>)
-
-// A question has `?` in place of a label.
-fn parse_request(text: [u8]) -> Request {
-  if text.words().first() != "?".bytes { return :learn(events.parse_labeled(text)) }
-
-  features = events.parse_unlabeled(text.trim_start()[1..]) catch field {
-    fail BadField { ..field, number: field.number + 1 }
+spec fn is_fault_of(line: Line, bad: BadLine) -> Bool {
+  bad.number == line.number and match bad.reason {
+    :no_newline => not line.has_newline
+    :field(field) => line.has_newline and events.is_first_bad_field(line.text.words().list(), field)
   }
-
-  :score(features)
 }
 
-// Returns none for a blank line.
-fn request_in(line: Line) -> Request? {
-  if line.text.trim().is_empty() { return none }
+fn request_in(line: Line) -> Request fails BadLine {
+  spec fields = line.text.words().list()
+  claim succeeds == (fields.size == 0 or (line.has_newline and events.is_request(fields)))
+  claim if succeeds { events.spells_request(fields, result) }
+  claim if fails bad { is_fault_of(line, bad) }
 
   // A feeder that's killed can stop in the middle of a line, and what's left may well parse.
-  if not line.has_newline { fail BadLine { number: line.number, reason: :no_newline } }
+  if not line.has_newline and line.text.words().first() is not none {
+    fail BadLine { number: line.number, reason: :no_newline }
+  }
 
-  parse_request(line.text) catch field {
+  events.parse_request(line.text) catch field {
     fail BadLine { number: line.number, reason: :field(field) }
   }
 }
@@ -42,7 +40,8 @@ fn handle_lines(edit store: Store, lines: [Line], edit to_skip: Int) {
       fail bad
     }
 
-    match take request else continue {
+    match take request {
+      :blank => {}
       :learn(event) => if to_skip > 0 { to_skip -= 1 } else { batch.push(event) }
 
       // While events are being skipped, the model is further on than the one that was asked.

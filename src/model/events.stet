@@ -7,6 +7,9 @@ pub type Value = F64 where -1e20 <= it <= 1e20
 pub data Feature { name: List<u8>, value: Value }
 pub data Event { is_positive: Bool, features: List<Feature> }
 
+// What a line asks of a trainer. A question has `?` in place of a label.
+pub type Request = learn(Event) | score(List<Feature>) | blank
+
 pub table Problem | message: Str {
   bad_label       | "the label must be 0 or 1"
   no_equals_sign  | "a feature must be name=value"
@@ -31,6 +34,13 @@ spec fn spells(field: [u8], feature: Feature) -> Bool {
     and feature.name == field[..at]
     and field[at + 1..].to_float() is some(value)
     and identical(value, feature.value)
+}
+
+// Whether `features` has all of the fields from `start` on, in order.
+spec fn spell_all(fields: [[u8]], start: Int, features: [Feature]) -> Bool {
+  0 <= start
+    and features.size == fields.size - start
+    and every i in 0..features.size { spells(fields[start + i], features[i]) }
 }
 
 // Whether `bad` names the first field from `start` on that isn't a feature.
@@ -90,7 +100,11 @@ pub fn parse_labeled(line: [u8]) -> Event fails BadField {
   }
 
   claim if fails bad {
-    if has_label { is_first_bad_feature(words, 1, bad) } else { bad.number == 1 }
+    if has_label {
+      is_first_bad_feature(words, 1, bad)
+    } else {
+      bad.number == 1 and bad.text == (words.first() else [])
+    }
   }
 
   fields = line.words().list()
@@ -112,4 +126,39 @@ pub fn parse_unlabeled(line: [u8]) -> List<Feature> fails BadField {
   claim if fails bad { is_first_bad_feature(words, 0, bad) }
 
   parse_features(line.words().list(), 0)
+}
+
+spec fn is_head(field: [u8]) -> Bool { is_label(field) or field == ['?'] }
+
+// Whether a trainer should accept a line that has these fields.
+pub spec fn is_request(fields: [[u8]]) -> Bool {
+  fields.size == 0 or (is_head(fields[0]) and every i in 1..fields.size { is_feature(fields[i]) })
+}
+
+pub spec fn spells_request(fields: [[u8]], request: Request) -> Bool {
+  match request {
+    :blank => fields.size == 0
+    :score(features) => fields.size > 0 and fields[0] == ['?'] and spell_all(fields, 1, features)
+    :learn(event) => {
+      fields.size > 0
+        and fields[0] == (if event.is_positive { ['1'] } else { ['0'] })
+        and spell_all(fields, 1, event.features)
+    }
+  }
+}
+
+pub spec fn is_first_bad_field(fields: [[u8]], bad: BadField) -> Bool {
+  if fields.size > 0 and is_head(fields[0]) { return is_first_bad_feature(fields, 1, bad) }
+  fields.size > 0 and bad.number == 1 and bad.text == fields[0]
+}
+
+pub fn parse_request(line: [u8]) -> Request fails BadField {
+  spec words = line.words().list()
+  claim succeeds == is_request(words)
+  claim if succeeds { spells_request(words, result) }
+  claim if fails bad { is_first_bad_field(words, bad) }
+
+  head = line.words().first() else return :blank
+  if head == "?" { return :score(parse_features(line.words().list(), 1)) }
+  :learn(parse_labeled(line))
 }

@@ -49,3 +49,13 @@ test "an event that's written out reads back" (is_positive: Bool, values: List<V
 
   expect parse_labeled(line) == Event { is_positive, features }
 }
+
+test "a trainer's line is an event, a question or blank" {
+  expect parse_request("0 a=1")
+    == :learn(Event { is_positive: false, features: [feature("a", 1.0)] })
+  expect parse_request(" ?\ta=1 b=2\r") == :score([feature("a", 1.0), feature("b", 2.0)])
+  expect parse_request("?") == :score([])
+  expect parse_request(each("", " \t\r")) == :blank
+  expect parse_request("? a=1 ? c") fails BadField { number: 3, problem: :no_equals_sign, .. }
+  expect parse_request(each("?? a=1", "?a=1")) fails BadField { number: 1, problem: :bad_label, .. }
+}
