@@ -10,34 +10,97 @@ pub data BadLine { number: Int, reason: Reason }
 
 const byte_order_mark: [u8] = [0xef, 0xbb, 0xbf]
 
-// Puts lines together from chunks, which may end anywhere.
-type Splitter { unfinished: List<u8> = [], line_count: Int = 0 }
+spec fn without_mark(input: [u8]) -> [u8] {
+  if byte_order_mark.is_prefix_of(input) { input[byte_order_mark.size..] } else { input }
+}
 
-fn Splitter.end_line(edit self, has_newline: Bool) -> Line {
-  var text = replace(edit @unfinished, [])
-  if @line_count == 0 and text.starts_with(byte_order_mark) {
-    text.remove_range(0, byte_order_mark.size)
+spec fn joined(lines: [Line]) -> [u8] {
+  lines.flat_map(line => if line.has_newline { line.text + ['\n'] } else { line.text })
+}
+
+spec fn is_whole_line(line: Line, number: Int) -> Bool {
+  line.number == number and line.has_newline and not line.text.has('\n')
+}
+
+// Whether cutting `input` at its newlines gives just these lines.
+pub spec fn are_lines_of(lines: [Line], input: [u8]) -> Bool {
+  joined(lines) == without_mark(input) and every i, line in lines {
+    line.number == i + 1
+      and not line.text.has('\n')
+      and (line.has_newline or (i == lines.size - 1 and line.text.size > 0))
+  }
+}
+
+// Puts lines together from chunks, which may end anywhere.
+type Splitter {
+  unfinished: List<u8> = [],
+  line_count: Int = 0,
+  input: ProofOnly<List<u8>> = proof_only([]),    // all that has been pushed
+  lines: ProofOnly<List<Line>> = proof_only([]),  // all that have been returned
+}
+  claim @line_count == @lines.size and not @unfinished.has('\n')
+  claim every i, line in @lines { is_whole_line(line, i + 1) }
+  claim if @line_count == 0 {
+    @unfinished == @input
+  } else {
+    @input.has('\n') and joined(@lines) + @unfinished == without_mark(@input)
   }
 
+// The text of the line that follows `line_count` others.
+fn text_of(take raw: List<u8>, line_count: Int) -> List<u8> {
+  claim result == if line_count == 0 { without_mark(old raw) } else { old raw }
+
+  if line_count == 0 and raw.starts_with(byte_order_mark) {
+    raw.remove_range(0, byte_order_mark.size)
+  }
+
+  raw
+}
+
+fn Splitter.extend_line(edit self, text: [u8]) {
+  proved require not text.has('\n')
+  claim @input == old @input + text and @lines == old @lines
+
+  @unfinished.extend(text)
+  @input = proof_only(@input + text)
+}
+
+fn Splitter.end_line(edit self) -> Line {
+  claim @input == old @input + ['\n'] and @lines == old @lines + [result]
+
+  text = text_of(replace(edit @unfinished, []), @line_count)
   @line_count += 1
-  Line { number: @line_count, text, has_newline }
+  line = Line { number: @line_count, text, has_newline: true }
+  @input = proof_only(@input + ['\n'])
+  @lines = proof_only(@lines + [line])
+  line
 }
 
 // Returns the lines that this chunk completes.
 fn Splitter.push(edit self, chunk: [u8]) -> List<Line> {
+  claim @input == old @input + chunk and @lines == old @lines + result
+  claim result.size == chunk.count_of('\n')
+
   var lines = List<Line>(), rest = chunk
   while rest.find('\n') is some(at) {
-    @unfinished.extend(rest[..at])
-    lines.push(@end_line(has_newline: true))
+    invariant @input + rest == old @input + chunk and @lines == old @lines + lines
+    invariant lines.size + rest.count_of('\n') == chunk.count_of('\n')
+
+    @extend_line(rest[..at])
+    lines.push(@end_line())
     rest = rest[at + 1..]
   }
 
-  @unfinished.extend(rest)
+  @extend_line(rest)
   lines
 }
 
-fn Splitter.finish(edit self) -> List<Line> {
-  if @unfinished.is_empty() { [] } else { [@end_line(has_newline: false)] }
+// Returns the last line, if the input ended without a newline.
+fn Splitter.finish(self) -> List<Line> {
+  claim are_lines_of(@lines + result, @input)
+
+  text = text_of(@unfinished, @line_count)
+  if text.is_empty() { [] } else { [Line { number: @line_count + 1, text, has_newline: false }] }
 }
 
 // Passes on whichever lines have arrived, before it waits for more. So a file comes in large

@@ -25,3 +25,8 @@ test "a byte-order mark is dropped from the first line alone" {
   lines = splitter.push([0xbb, 0xbf, 'a', '\n', 0xef, 0xbb, 0xbf, '\n'])
   expect lines.map(line => copy line.text) == [['a'], [0xef, 0xbb, 0xbf]]
 }
+
+test "a byte-order mark alone is no line" {
+  var splitter = Splitter {}
+  expect splitter.push([0xef, 0xbb, 0xbf]) == [] and splitter.finish() == []
+}
