@@ -4,26 +4,63 @@ import model/events { Event }
 import model/logistic { Model, trained_on }
 
 // A log is a snapshot, followed by the batches of events that have been learned since.
-type Record = snapshot(Model) | batch(List<Event>)
+pub type Record = snapshot(Model) | batch(List<Event>)
 
 Record is Bytes { is_saved = true }
 
-pub fn snapshot_record(model: Model) -> List<u8> { bytes.encode(Record.snapshot(model)) }
+pub fn snapshot_record(model: Model) -> List<u8> {
+  claim identical(bytes.try_decode<Record>(result), some(Record.snapshot(model)))
 
-pub fn batch_record(batch: [Event]) -> List<u8> { bytes.encode(Record.batch(batch)) }
+  bytes.encode(Record.snapshot(model))
+}
 
-// Returns false if the record makes no sense here. `state` is none until the snapshot.
-pub fn replay(edit state: Model?, record: [u8]) -> Bool {
-  claim result or identical(state, old state)
+pub fn batch_record(batch: [Event]) -> List<u8> {
+  claim bytes.try_decode<Record>(result) is some(:batch(saved)) and identical(saved, batch)
 
-  match bytes.try_decode<Record>(record) else return false {
-    :snapshot(model) => state = model
+  bytes.encode(Record.batch(batch))
+}
+
+// The model that a log stands for, which is none until its snapshot.
+pub spec fn replayed(log: [Record]) -> Model? {
+  last = log.last() else return none
+  match last {
+    :snapshot(model) => model
+    :batch(batch) => trained_on(try replayed(log[..log.size - 1]), batch)
+  }
+}
+
+// A model that's being rebuilt from its log.
+pub type Replay {
+  pub readonly model: Model? = none,
+  pub readonly log: ProofOnly<List<Record>> = proof_only([]),  // the records so far
+}
+  claim identical(@model, replayed(@log))
+
+pub fn Replay.new() -> Replay {
+  claim result.log.is_empty()
+
+  Replay {}
+}
+
+// Returns false if the record makes no sense here.
+pub fn Replay.apply(edit self, record: [u8]) -> Bool {
+  spec decoded = bytes.try_decode<Record>(record)
+  claim result
+    == (decoded is some(:snapshot(_)) or (decoded is not none and (old @model) is not none))
+  claim if result { decoded is some(next) and identical(@log, old @log + [next]) }
+  claim result or identical(self, old self)
+
+  next = bytes.try_decode<Record>(record) else return false
+  spec longer = @log + [next]
+  match take next {
+    :snapshot(model) => @model = model
     :batch(batch) => {
-      edit model = state else return false
+      edit model = @model else return false
       model.learn_all(batch)
     }
   }
 
+  @log = proof_only(longer)
   true
 }
 
@@ -33,15 +70,15 @@ pub fn replay_is_exact(start: Model, batches: [List<Event>]) -> Model? {
   claim result is some(model)
     and identical(model, trained_on(start, batches.flat_map(batch => batch)))
 
-  var state: Model? = none
-  if not replay(edit state, snapshot_record(start)) { return none }
+  var replay = Replay.new()
+  if not replay.apply(snapshot_record(start)) { return none }
   for at, batch in batches {
-    invariant state is some(model)
+    invariant replay.model is some(model)
       and identical(model, trained_on(start, batches[..at].flat_map(each => each)))
 
     proof logistic.batching_is_ignored(start, batches[..at].flat_map(each => each), batch)
-    if not replay(edit state, batch_record(batch)) { return none }
+    if not replay.apply(batch_record(batch)) { return none }
   }
 
-  state
+  replay.model
 }

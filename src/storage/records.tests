@@ -18,14 +18,15 @@ test "a snapshot and the later batches give the same bits as an unbroken run" (
 }
 
 test "a batch needs a snapshot before it" {
-  var state: Model? = none
-  expect not replay(edit state, batch_record([parse_labeled("1 a=1")]))
-  expect state is none
+  var replay = Replay.new()
+  expect not replay.apply(batch_record([parse_labeled("1 a=1")]))
+  expect replay.model is none
 }
 
 test "no part of a record is replayed by itself" {
   record = batch_record([parse_labeled("1 a=1 b=2"), parse_labeled("0 c=3")])
-  var state: Model? = new_model()
-  expect not replay(edit state, record[..each(0..record.size)])
-  expect state == new_model()
+  var replay = Replay.new()
+  expect replay.apply(snapshot_record(new_model()))
+  expect not replay.apply(record[..each(0..record.size)])
+  expect replay.model == new_model()
 }

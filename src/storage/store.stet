@@ -7,7 +7,7 @@ import io
 import model/events { Event }
 import model/logistic { Model, Settings, trained_on }
 import server/wal
-import ./records
+import ./records { Record, Replay, replayed }
 
 const log_name = "model"
 const log_files: List<Text> = ["{log_name}.0", "{log_name}.1"]
@@ -38,32 +38,75 @@ fn check_no_file_is_lost(folder: Path) {
   }
 }
 
-fn open_log(folder: Path, edit state: Model?) -> wal.BlockingLog {
+spec fn is_applied_once(record: [u8], answer: Bool) -> Bool {
+  Replay.apply.calls.size == 1
+    and every Replay.apply(_, applied) returned is_accepted {
+      applied == record and is_accepted == answer
+    }
+}
+
+// Whether `replay` is just as the last record left it.
+spec fn is_all_replayed(replay: Replay) -> Bool {
+  if Replay.apply called {
+    last Replay.apply(latest, _) returned _ and identical(latest, replay)
+  } else {
+    replay.log.is_empty()
+  }
+}
+
+fn open_log(folder: Path) -> (wal.BlockingLog, Replay) {
+  claim if succeeds { is_all_replayed(result.1) }
+
   check_no_file_is_lost(folder)
-  wal.open_blocking(folder, log_name, record => records.replay(edit state, record)) catch e {
+  var replay = Replay.new()
+  log = wal.open_blocking(folder, log_name, record => {
+    claim is_applied_once(record, result)
+
+    replay.apply(record)
+  }) catch e {
     fail failure_of(e)
   }
+
+  (log, replay)
 }
 
 // Makes a model that has learned nothing. It never replaces one.
 pub fn create(folder: Path, settings: Settings) fails Failure {
-  var state: Model? = none
-  var log = open_log(folder, edit state)
-  if state is not none { fail Failure.exists }
+  claim before wal.BlockingLog.append(_, record) {
+    record == records.snapshot_record(Model.new(settings))
+      and any open_log returned (_, found) { found.model is none }
+  }
+
+  claim if succeeds { wal.BlockingLog.append returned _ }
+
+  var (log, replay) = open_log(folder)
+  if replay.model is not none { fail Failure.exists }
   log.append(records.snapshot_record(Model.new(settings))) catch e { fail failure_of(e) }
 }
 
-fn read_log(folder: Path) -> Model? {
-  var state: Model? = none
-  wal.read(folder, log_name, record => records.replay(edit state, record))
-  state
+fn read_log(folder: Path) -> Replay {
+  claim if succeeds { is_all_replayed(result) }
+
+  var replay = Replay.new()
+  wal.read(folder, log_name, record => {
+    claim is_applied_once(record, result)
+
+    replay.apply(record)
+  })
+
+  replay
 }
 
 // Replays the log without changing it or holding up a trainer. If that takes a snapshot meanwhile,
 // the read has to start again.
 pub fn load(folder: Path) -> Model fails Failure {
+  claim never uses files except [files.read]
+  claim if succeeds {
+    last read_log returned found and identical(some(result), replayed(found.log))
+  }
+
   check_no_file_is_lost(folder)
-  state = backoff.retry(
+  replay = backoff.retry(
     () => read_log(folder),
     should_retry: e => e.cause is :busy,
     max_attempts: 100,
@@ -73,7 +116,7 @@ pub fn load(folder: Path) -> Model fails Failure {
     fail failure_of(e)
   }
 
-  state else fail Failure.no_model
+  replay.model else fail Failure.no_model
 }
 
 // A model that's open for training. While it is, no other process can train that model.
@@ -82,12 +125,17 @@ pub unique type Store { log: wal.BlockingLog, pub readonly model: Model }
 // A snapshot is due when the log has grown by `snapshot_bytes`, or by the size of the last snapshot
 // if that's more.
 pub fn open(folder: Path, snapshot_bytes: Int) -> Store fails Failure {
+  claim if succeeds {
+    any open_log returned (_, found) { identical(some(result.model), replayed(found.log)) }
+  }
+
+  claim if succeeds { last wal.BlockingLog.repair returned true }
+
   // Opening a log creates it, which a mistyped folder mustn't do.
   if log_files.all(name => file_size(folder, name) is none) { fail Failure.no_model }
 
-  var state: Model? = none
-  var log = open_log(folder, edit state)
-  model = state else fail Failure.no_model
+  var (log, replay) = open_log(folder)
+  model = replay.model else fail Failure.no_model
 
   // Otherwise we could report events as learned that a power failure would still take away.
   if not log.repair() { fail Failure.disk("the disk has no room to recover the log") }
