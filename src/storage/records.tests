@@ -1,3 +1,4 @@
+import codec
 import model/events { parse_labeled }
 import model/logistic { Settings }
 
@@ -29,4 +30,17 @@ test "no part of a record is replayed by itself" {
   expect replay.apply(snapshot_record(new_model()))
   expect not replay.apply(record[..each(0..record.size)])
   expect replay.model == new_model()
+}
+
+// Saved models are made of such bytes, and a new build has to read them as the last one did.
+test "records keep their layout" {
+  batch = [parse_labeled("1 a=2 b=-1"), parse_labeled("0")]
+  var model = new_model()
+  model.learn_all(batch)
+  expect codec.hex(batch_record(batch))
+    == "c1f8c5a202d16d49dc01a202df3094914161e200000000000000404162e2000000000000f0bf0060"
+  expect codec.hex(snapshot_record(model))
+    == "c12ea1840e13981c274182c483e4324836d8f4e2000000000000e03f0a0802f10800000000000000"
+      + "00000000000000d0bf000000000000e03f0000000000000000000000000000000000000000000000"
+      + "0000000000000000000000000000000000e2601e3a1c767092bf"
 }

@@ -120,7 +120,13 @@ pub fn load(folder: Path) -> Model fails Failure {
 }
 
 // A model that's open for training. While it is, no other process can train that model.
-pub unique type Store { log: wal.BlockingLog, pub readonly model: Model }
+pub unique type Store {
+  log: wal.BlockingLog,
+  pub readonly model: Model,
+  saved: ProofOnly<List<Record>>,  // the records that were replayed, and then those appended
+}
+  // The model is never ahead of the log, or behind it.
+  claim identical(some(@model), replayed(@saved))
 
 // A snapshot is due when the log has grown by `snapshot_bytes`, or by the size of the last snapshot
 // if that's more.
@@ -130,6 +136,7 @@ pub fn open(folder: Path, snapshot_bytes: Int) -> Store fails Failure {
   }
 
   claim if succeeds { last wal.BlockingLog.repair returned true }
+  claim never uses files except [files.read, wal.open_blocking, wal.BlockingLog.repair]
 
   // Opening a log creates it, which a mistyped folder mustn't do.
   if log_files.all(name => file_size(folder, name) is none) { fail Failure.no_model }
@@ -140,8 +147,11 @@ pub fn open(folder: Path, snapshot_bytes: Int) -> Store fails Failure {
   // Otherwise we could report events as learned that a power failure would still take away.
   if not log.repair() { fail Failure.disk("the disk has no room to recover the log") }
   log.set_checkpoint_size(snapshot_bytes)
-  Store { log, model }
+  Store { log, model, saved: proof_only(replay.log) }
 }
+
+// Claims can't name the calls of `put`, so they name this.
+fn put_record(put: fn([u8]), record: [u8]) { put(record) }
 
 // Saves the events and then learns them. They're one record, so they cost one sync, and a crash
 // keeps all of them or none.
@@ -154,8 +164,22 @@ pub fn Store.learn(edit self, batch: [Event]) fails Failure {
   claim before wal.BlockingLog.append(_, record) { record == records.batch_record(batch) }
   claim wal.BlockingLog.append.calls.size <= 1
 
+  // A snapshot takes the place of the whole log, so it has to have this batch too.
+  claim before put_record(_, record) {
+    wal.BlockingLog.append returned _
+      and record == records.snapshot_record(trained_on(old @model, batch))
+  }
+
+  // Only the disk can refuse a batch.
+  claim if fails { wal.BlockingLog.append failed _ }
+
   if batch.is_empty() { return }
   @log.append(records.batch_record(batch)) catch e { fail failure_of(e) }
+  @saved = proof_only(@saved + [:batch(batch)])
   @model.learn_all(batch)
-  @log.checkpoint_if_due(put => put(records.snapshot_record(@model)))
+  @log.checkpoint_if_due(put => {
+    claim put_record.calls.size == 1
+
+    put_record(put, records.snapshot_record(@model))
+  })
 }
