@@ -1,12 +1,24 @@
 // The train command, which feeds lines to a store, and answers the questions among them.
 import io
-import model/events { Event, Request }
+import model/events { Event, Feature, Request }
+import model/logistic { Model, trained_on }
 import storage/store { Store }
 import ./input { BadLine, Line }
 import ./options { EventCount }
 
 // The input follows events that the model doesn't have.
 pub data Gap { known: Int, after: Int }
+
+spec fn is_good(line: Line) -> Bool {
+  fields = line.text.words().list()
+  fields.size == 0 or (line.has_newline and events.is_request(fields))
+}
+
+spec fn are_requests_of(requests: [Request], lines: [Line]) -> Bool {
+  requests.size == lines.size and every i, line in lines {
+    is_good(line) and events.spells_request(line.text.words().list(), requests[i])
+  }
+}
 
 spec fn is_fault_of(line: Line, bad: BadLine) -> Bool {
   bad.number == line.number and match bad.reason {
@@ -16,9 +28,8 @@ spec fn is_fault_of(line: Line, bad: BadLine) -> Bool {
 }
 
 fn request_in(line: Line) -> Request fails BadLine {
-  spec fields = line.text.words().list()
-  claim succeeds == (fields.size == 0 or (line.has_newline and events.is_request(fields)))
-  claim if succeeds { events.spells_request(fields, result) }
+  claim succeeds == is_good(line)
+  claim if succeeds { events.spells_request(line.text.words().list(), result) }
   claim if fails bad { is_fault_of(line, bad) }
 
   // A feeder that's killed can stop in the middle of a line, and what's left may well parse.
@@ -31,14 +42,97 @@ fn request_in(line: Line) -> Request fails BadLine {
   }
 }
 
-// Handles every line up to the first bad one, once `to_skip` events have been passed over.
-fn handle_lines(edit store: Store, lines: [Line], edit to_skip: Int) {
+// The requests up to the first bad line, and what's wrong with that.
+data Parsed { requests: List<Request>, bad: BadLine? }
+
+fn parse_lines(lines: [Line]) -> Parsed {
+  claim are_requests_of(result.requests, lines[..result.requests.size])
+  claim if result.bad is some(bad) {
+    result.requests.size < lines.size
+      and is_fault_of(lines[result.requests.size], bad)
+      and not is_good(lines[result.requests.size])
+  } else {
+    result.requests.size == lines.size
+  }
+
+  var requests = List<Request>()
+  for at, line in lines {
+    invariant are_requests_of(requests, lines[..at])
+
+    request = request_in(line) catch bad { return Parsed { requests, bad } }
+    requests.push(request)
+  }
+
+  Parsed { requests, bad: none }
+}
+
+spec fn events_in(requests: [Request]) -> [Event] {
+  last = requests.last() else return []
+  earlier = events_in(requests[..requests.size - 1])
+  if last is :learn(event) { earlier + [event] } else { earlier }
+}
+
+// The model that has learned the events among `requests`, apart from the first `skipped`.
+spec fn model_after(start: Model, requests: [Request], skipped: Int) -> Model {
+  given = events_in(requests)
+  trained_on(start, given[skipped.clamp(0, given.size)..])
+}
+
+// The positions of the questions that come after the first `skipped` events.
+spec fn questions_in(requests: [Request], skipped: Int) -> [Int] {
+  claim every at in result { 0 <= at < requests.size }
+
+  last = requests.last() else return []
+  at = requests.size - 1
+  earlier = questions_in(requests[..at], skipped)
+  if last is :score(_) and events_in(requests[..at]).size >= skipped {
+    earlier + [at]
+  } else {
+    earlier
+  }
+}
+
+fn answer(model: Model, features: [Feature]) {
+  claim if succeeds { io.printed() == "{model.score(features)}\n".bytes }
+
+  io.write_stdout("{model.score(features)}\n")
+}
+
+// Learns the events and answers the questions, once `to_skip` events have been passed over.
+fn handle_requests(edit store: Store, take requests: List<Request>, edit to_skip: EventCount) {
+  spec given = old requests
+  spec start = old store.model
+  spec skipped = old to_skip
+  spec questions = questions_in(given, skipped)
+  claim if succeeds {
+    identical(store.model, model_after(start, given, skipped))
+      and to_skip == max(skipped - events_in(given).size, 0)
+  }
+
+  // If the disk or the output fails, what's been learned is still a start of the input.
+  claim any count in 0..=given.size {
+    identical(store.model, model_after(start, given[..count], skipped))
+  }
+
+  // Each question is answered in its turn, by the store's model, which only has events once they're
+  // saved.
+  claim before answer(model, features) {
+    questions.get(answer.calls.size) is some(at)
+      and given[at] is :score(asked)
+      and identical(features, asked)
+      and identical(model, model_after(start, given[..at], skipped))
+  }
+
+  claim if succeeds { answer.calls.size == questions.size }
+
   var batch = List<Event>()
-  for line in lines {
-    request = request_in(line) catch bad {
-      store.learn(batch)
-      fail bad
-    }
+  spec var saved_count = 0
+  for at, request in take requests {
+    invariant to_skip == max(skipped - events_in(given[..at]).size, 0)
+    invariant identical(trained_on(store.model, batch), model_after(start, given[..at], skipped))
+    invariant 0 <= saved_count <= at
+      and identical(store.model, model_after(start, given[..saved_count], skipped))
+    invariant answer.calls.size == questions_in(given[..at], skipped).size
 
     match take request {
       :blank => {}
@@ -46,13 +140,51 @@ fn handle_lines(edit store: Store, lines: [Line], edit to_skip: Int) {
 
       // While events are being skipped, the model is further on than the one that was asked.
       :score(features) => if to_skip == 0 {
+        proof questions_stay(given, at + 1, skipped)
         store.learn(replace(edit batch, []))
-        io.write_stdout("{store.model.score(features)}\n")
+        spec saved_count = at
+        answer(store.model, features)
       }
     }
   }
 
   store.learn(batch)
+}
+
+proof fn questions_stay(requests: [Request], count: Int, skipped: Int) {
+  require 0 <= count <= requests.size
+  claim questions_in(requests[..count], skipped).is_prefix_of(questions_in(requests, skipped))
+
+  if count < requests.size {
+    questions_stay(requests[..requests.size - 1], count, skipped)
+  }
+}
+
+// Handles every line up to the first bad one.
+fn handle_lines(edit store: Store, lines: [Line], edit to_skip: EventCount) {
+  claim succeeds or fails BadLine or handle_requests failed _
+  claim if succeeds {
+    every line in lines { is_good(line) }
+  }
+
+  claim if succeeds or fails BadLine(_) {
+    any parse_lines(given) returned parsed {
+      identical(given, lines)
+        and identical(store.model, model_after(old store.model, parsed.requests, old to_skip))
+    }
+  }
+
+  claim if fails BadLine(bad) {
+    any at, line in lines {
+      is_fault_of(line, bad)
+        and not is_good(line)
+        and every earlier in lines[..at] { is_good(earlier) }
+    }
+  }
+
+  Parsed { requests, bad } = parse_lines(lines)
+  handle_requests(edit store, requests, edit to_skip)
+  if bad is some(line) { fail line }
 }
 
 // The input follows the model's first `after` events. Whatever the model has learned beyond those
@@ -61,6 +193,6 @@ pub fn train(take reader: io.Reader, edit store: Store, after: EventCount) {
   known = store.model.event_count
   if after > known { fail Gap { known, after } }
 
-  var to_skip = known - after
+  var to_skip: EventCount = known - after
   input.each_group(reader, lines => handle_lines(edit store, lines, edit to_skip))
 }
