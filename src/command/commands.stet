@@ -35,7 +35,7 @@ fn train(folder: Path, options: Train) {
   reader = io.reader_or_stdin(options.file?.path())
   var opened = store.open(folder, options.snapshot_bytes)
   known = opened.model.event_count
-  training.train(reader, edit opened, options.after else known)
+  _ = training.train(reader, edit opened, options.after else known)
 
   total = opened.model.event_count
   io.print_error(

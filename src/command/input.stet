@@ -1,5 +1,6 @@
 // Reads lines in groups, as they arrive.
 import io
+import system
 import model/events { BadField }
 
 // Lines are counted from 1. Only the last one can lack its newline.
@@ -103,10 +104,43 @@ fn Splitter.finish(self) -> List<Line> {
   if text.is_empty() { [] } else { [Line { number: @line_count + 1, text, has_newline: false }] }
 }
 
-// Passes on whichever lines have arrived, before it waits for more. So a file comes in large
-// groups, and a slow pipe a line at a time.
-pub fn each_group<E>(take reader: io.Reader, handle: fn([Line]) fails E) {
-  var splitter = Splitter {}
-  while reader.next() is some(chunk) { handle(splitter.push(chunk)) }
-  handle(splitter.finish())
+pub type LineReader {
+  reader: io.Reader,
+  splitter: Splitter = Splitter {},
+  pub readonly has_ended: Bool = false,
+  pub readonly lines: ProofOnly<List<Line>> = proof_only([]),  // all that have been returned
+}
+  claim if @has_ended { are_lines_of(@lines, @splitter.input) } else { @lines == @splitter.lines }
+
+pub spec fn LineReader.name(self) -> Str { @reader.name }
+
+// Whether what has been read so far is the start of `contents`, or all of it once that has ended.
+pub spec fn LineReader.is_reading(self, contents: [u8]) -> Bool {
+  @reader.end == system.no_limit
+    and @reader.position() <= contents.size
+    and @splitter.input == contents[..@reader.position()]
+    and (not @has_ended or @reader.position() == contents.size)
+}
+
+pub fn LineReader.new(take reader: io.Reader) -> LineReader { LineReader { reader } }
+
+// Returns whichever lines have arrived, and only waits if there's nothing to read. So a file comes
+// in large groups, and a slow pipe a line at a time.
+pub fn LineReader.next_group(edit self) -> List<Line> fails io.Error {
+  proved require not @has_ended
+  claim never uses files except [files.read]
+  claim @name() == (old self).name()
+  claim if succeeds { @lines == old @lines + result }
+  claim every contents: List<u8> {
+    if succeeds and io.holds(@name(), contents) and (old self).is_reading(contents) {
+      @is_reading(contents)
+    }
+  }
+
+  size = @reader.fill(1)
+  group = if size == 0 { @splitter.finish() } else { @splitter.push(@reader.buffered()) }
+  @reader.skip(size)
+  @has_ended = size == 0
+  @lines = proof_only(@lines + group)
+  group
 }

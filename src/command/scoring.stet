@@ -2,7 +2,7 @@
 import io
 import model/events
 import model/logistic { Model }
-import ./input { BadLine, Line }
+import ./input { BadLine, Line, LineReader }
 
 // Answers every line up to the first bad one. A blank line is an event with no features, so the
 // answers always line up with the input.
@@ -21,5 +21,6 @@ fn score_lines(model: Model, lines: [Line]) {
 }
 
 pub fn score(take reader: io.Reader, model: Model) {
-  input.each_group(reader, lines => score_lines(model, lines))
+  var source = LineReader(reader)
+  while not source.has_ended { score_lines(model, source.next_group()) }
 }

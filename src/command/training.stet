@@ -1,9 +1,10 @@
 // The train command, which feeds lines to a store, and answers the questions among them.
 import io
+import system
 import model/events { Event, Feature, Request }
 import model/logistic { Model, trained_on }
 import storage/store { Store }
-import ./input { BadLine, Line }
+import ./input { BadLine, Line, LineReader, are_lines_of }
 import ./options { EventCount }
 
 // The input follows events that the model doesn't have.
@@ -161,13 +162,19 @@ proof fn questions_stay(requests: [Request], count: Int, skipped: Int) {
 }
 
 // Handles every line up to the first bad one.
-fn handle_lines(edit store: Store, lines: [Line], edit to_skip: EventCount) {
+fn handle_lines(
+  edit store: Store,
+  lines: [Line],
+  edit to_skip: EventCount,
+) -> ProofOnly<List<Request>> {
   claim succeeds or fails BadLine or handle_requests failed _
   claim if succeeds {
-    every line in lines { is_good(line) }
+    are_requests_of(result, lines)
+      and identical(store.model, model_after(old store.model, result, old to_skip))
+      and to_skip == max(old to_skip - events_in(result).size, 0)
   }
 
-  claim if succeeds or fails BadLine(_) {
+  claim if fails BadLine(_) {
     any parse_lines(given) returned parsed {
       identical(given, lines)
         and identical(store.model, model_after(old store.model, parsed.requests, old to_skip))
@@ -183,16 +190,79 @@ fn handle_lines(edit store: Store, lines: [Line], edit to_skip: EventCount) {
   }
 
   Parsed { requests, bad } = parse_lines(lines)
+  spec handled = requests
   handle_requests(edit store, requests, edit to_skip)
   if bad is some(line) { fail line }
+  proof_only(handled)
 }
+
+// What a whole input asked for.
+pub spec data Transcript { lines: List<Line>, requests: List<Request> }
 
 // The input follows the model's first `after` events. Whatever the model has learned beyond those
 // is taken to be the start of this input, from a run that was interrupted.
-pub fn train(take reader: io.Reader, edit store: Store, after: EventCount) {
+pub fn train(
+  take reader: io.Reader,
+  edit store: Store,
+  after: EventCount,
+) -> ProofOnly<Transcript> {
+  proved require reader.position() == 0, reader.end == system.no_limit
+  spec name = (old reader).name
+  spec start = old store.model
+  claim (fails Gap) == (after > start.event_count)
+  claim if fails Gap(_) { identical(store.model, start) }
+  claim if succeeds {
+    are_requests_of(result.requests, result.lines)
+      and identical(store.model, model_after(start, result.requests, start.event_count - after))
+  }
+
+  claim every contents: List<u8> {
+    if succeeds and io.holds(name, contents) { are_lines_of(result.lines, contents) }
+  }
+
   known = store.model.event_count
   if after > known { fail Gap { known, after } }
 
-  var to_skip: EventCount = known - after
-  input.each_group(reader, lines => handle_lines(edit store, lines, edit to_skip))
+  var source = LineReader(reader), to_skip: EventCount = known - after
+  spec var requests = List<Request>()
+  while not source.has_ended {
+    invariant source.name() == name
+    invariant every contents: List<u8> {
+      if io.holds(name, contents) { source.is_reading(contents) }
+    }
+
+    invariant are_requests_of(requests, source.lines)
+    invariant identical(store.model, model_after(start, requests, known - after))
+    invariant to_skip == max(known - after - events_in(requests).size, 0)
+
+    handled = handle_lines(edit store, source.next_group(), edit to_skip)
+    proof groups_add_up(start, requests, handled, known - after)
+    spec requests += handled
+  }
+
+  proof_only(Transcript { lines: source.lines, requests })
+}
+
+proof fn events_add_up(first: [Request], second: [Request]) {
+  claim identical(events_in(first + second), events_in(first) + events_in(second))
+
+  if second.size > 0 { events_add_up(first, second[..second.size - 1]) }
+}
+
+proof fn groups_add_up(start: Model, first: [Request], second: [Request], skipped: Int) {
+  require skipped >= 0
+
+  spec left = max(skipped - events_in(first).size, 0)
+  claim events_in(first + second).size == events_in(first).size + events_in(second).size
+  claim identical(
+    model_after(model_after(start, first, skipped), second, left),
+    model_after(start, first + second, skipped),
+  )
+
+  events_add_up(first, second)
+  logistic.batching_is_ignored(
+    start,
+    events_in(first)[min(skipped, events_in(first).size)..],
+    events_in(second)[min(left, events_in(second).size)..],
+  )
 }
