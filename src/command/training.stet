@@ -1,4 +1,6 @@
 // The train command, which feeds lines to a store, and answers the questions among them.
+part proofs/training
+
 import io
 import system
 import model/events { Event, Feature, Request }
@@ -6,66 +8,10 @@ import model/logistic { Model, trained_on }
 import storage/store { Store }
 import ./input { BadLine, Line, LineReader, are_lines_of }
 import ./options { EventCount }
+import ./parsing { Parsed, are_requests_of, is_fault_of, is_good, parse_lines }
 
 // The input follows events that the model doesn't have.
 pub data Gap { known: Int, after: Int }
-
-spec fn is_good(line: Line) -> Bool {
-  fields = line.text.words().list()
-  fields.size == 0 or (line.has_newline and events.is_request(fields))
-}
-
-spec fn are_requests_of(requests: [Request], lines: [Line]) -> Bool {
-  requests.size == lines.size and every i, line in lines {
-    is_good(line) and events.spells_request(line.text.words().list(), requests[i])
-  }
-}
-
-spec fn is_fault_of(line: Line, bad: BadLine) -> Bool {
-  bad.number == line.number and match bad.reason {
-    :no_newline => not line.has_newline
-    :field(field) => line.has_newline and events.is_first_bad_field(line.text.words().list(), field)
-  }
-}
-
-fn request_in(line: Line) -> Request fails BadLine {
-  claim succeeds == is_good(line)
-  claim if succeeds { events.spells_request(line.text.words().list(), result) }
-  claim if fails bad { is_fault_of(line, bad) }
-
-  // A feeder that's killed can stop in the middle of a line, and what's left may well parse.
-  if not line.has_newline and line.text.words().first() is not none {
-    fail BadLine { number: line.number, reason: :no_newline }
-  }
-
-  events.parse_request(line.text) catch field {
-    fail BadLine { number: line.number, reason: :field(field) }
-  }
-}
-
-// The requests up to the first bad line, and what's wrong with that.
-data Parsed { requests: List<Request>, bad: BadLine? }
-
-fn parse_lines(lines: [Line]) -> Parsed {
-  claim are_requests_of(result.requests, lines[..result.requests.size])
-  claim if result.bad is some(bad) {
-    result.requests.size < lines.size
-      and is_fault_of(lines[result.requests.size], bad)
-      and not is_good(lines[result.requests.size])
-  } else {
-    result.requests.size == lines.size
-  }
-
-  var requests = List<Request>()
-  for at, line in lines {
-    invariant are_requests_of(requests, lines[..at])
-
-    request = request_in(line) catch bad { return Parsed { requests, bad } }
-    requests.push(request)
-  }
-
-  Parsed { requests, bad: none }
-}
 
 spec fn events_in(requests: [Request]) -> [Event] {
   last = requests.last() else return []
@@ -152,15 +98,6 @@ fn handle_requests(edit store: Store, take requests: List<Request>, edit to_skip
   store.learn(batch)
 }
 
-proof fn questions_stay(requests: [Request], count: Int, skipped: Int) {
-  require 0 <= count <= requests.size
-  claim questions_in(requests[..count], skipped).is_prefix_of(questions_in(requests, skipped))
-
-  if count < requests.size {
-    questions_stay(requests[..requests.size - 1], count, skipped)
-  }
-}
-
 // Handles every line up to the first bad one.
 fn handle_lines(
   edit store: Store,
@@ -241,28 +178,4 @@ pub fn train(
   }
 
   proof_only(Transcript { lines: source.lines, requests })
-}
-
-proof fn events_add_up(first: [Request], second: [Request]) {
-  claim identical(events_in(first + second), events_in(first) + events_in(second))
-
-  if second.size > 0 { events_add_up(first, second[..second.size - 1]) }
-}
-
-proof fn groups_add_up(start: Model, first: [Request], second: [Request], skipped: Int) {
-  require skipped >= 0
-
-  spec left = max(skipped - events_in(first).size, 0)
-  claim events_in(first + second).size == events_in(first).size + events_in(second).size
-  claim identical(
-    model_after(model_after(start, first, skipped), second, left),
-    model_after(start, first + second, skipped),
-  )
-
-  events_add_up(first, second)
-  logistic.batching_is_ignored(
-    start,
-    events_in(first)[min(skipped, events_in(first).size)..],
-    events_in(second)[min(left, events_in(second).size)..],
-  )
 }
