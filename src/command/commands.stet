@@ -32,6 +32,13 @@ fn print_weights(model: Model) {
 }
 
 fn train(folder: Path, options: Train) {
+  // Without --after, nothing is skipped.
+  claim before training.train(_, opened, after) {
+    after == (options.after else opened.model.event_count)
+  }
+
+  claim if succeeds { training.train returned _ }
+
   reader = io.reader_or_stdin(options.file?.path())
   var opened = store.open(folder, options.snapshot_bytes)
   known = opened.model.event_count

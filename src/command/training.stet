@@ -146,6 +146,7 @@ pub fn train(
   proved require reader.position() == 0, reader.end == system.no_limit
   spec name = (old reader).name
   spec start = old store.model
+  claim never uses Stdout except [answer]
   claim (fails Gap) == (after > start.event_count)
   claim if fails Gap(_) { identical(store.model, start) }
   claim if succeeds {
@@ -178,4 +179,18 @@ pub fn train(
   }
 
   proof_only(Transcript { lines: source.lines, requests })
+}
+
+// Whichever start of an input an interrupted run had learned, giving `train` all of it again, with
+// --after the count from before that run, leaves the model of a run that was never interrupted.
+pub proof fn resuming_is_exact(start: Model, done: [Request], rest: [Request]) {
+  // This is what `train` skips, since `Model.learn_all` counts each event once.
+  spec skipped = events_in(done).size
+  claim identical(
+    model_after(model_after(start, done, 0), done + rest, skipped),
+    trained_on(start, events_in(done + rest)),
+  )
+
+  events_add_up(done, rest)
+  logistic.batching_is_ignored(start, events_in(done), events_in(rest))
 }
