@@ -1,5 +1,6 @@
 // These tests run the real main on a simulated machine.
 import model/events { parse_labeled }
+import model/hashing { slot_of }
 import model/logistic { Model, Settings }
 import server/scenarios {
   CommandResult, check_all_or_nothing, check_concurrent, power_loss, read_file_bytes, remove_file,
@@ -353,5 +354,107 @@ test "an empty file in place of the one in use isn't taken for a new folder" wit
     write_file("m/model.1", "")
     result = run_command("{command} m")
     expect result.exit_code == 3 and result.stderr.contains("damaged")
+  })
+}
+
+type Word = a | b | c
+data Term { word: Word, value: i8 }
+type Terms = List<Term> where it.size <= 3
+type Step = event(is_positive: Bool, Terms) | question(Terms) | blank
+type Steps = List<Step> where it.size <= 10
+
+fn features_text(terms: [Term]) -> Text {
+  terms.map(term => " {term.word.name}={F64(term.value) / 64.0}").join("")
+}
+
+// The model in m, worked out from README.md alone. It shares only the hash with the program.
+type PlainModel { count: Int = 0, bias: F64 = 0.0, weights: [F64; 16] = [0.0; 16] }
+
+fn PlainModel.score(self, terms: [Term]) -> F64 {
+  var margin = @bias
+  for term in terms {
+    margin += @weights[slot_of(term.word.name, 16)] * (F64(term.value) / 64.0)
+  }
+
+  1.0 / (1.0 + (-margin).exp())
+}
+
+fn PlainModel.learn(edit self, is_positive: Bool, terms: [Term]) {
+  step = 0.5 / (1.0 + F64(@count) / 3.0).sqrt() * (F64(Int(is_positive)) - @score(terms))
+  @bias += step
+  for term in terms {
+    @weights[slot_of(term.word.name, 16)] += step * (F64(term.value) / 64.0)
+  }
+
+  @count += 1
+}
+
+fn PlainModel.printed(self) -> Text {
+  var printed = "bias {@bias}\n"
+  for slot, weight in @weights {
+    if weight != 0.0 { printed.add("{slot} {weight}\n") }
+  }
+
+  printed
+}
+
+// Gives a command its input a few bytes at a time. It stops early if the command does.
+fn run_slowly(arguments: Str, input: Str, chunk_size: Int) -> CommandResult {
+  process = start_command(arguments)
+  for chunk in input.bytes.chunks(chunk_size) {
+    process.type_bytes(chunk)
+    wait(10ms)
+  }
+
+  process.close_input()
+  exit_code = process.wait_for_exit(1m) else panic("it ends with its input")
+  CommandResult { exit_code, stdout: process.stdout(), stderr: process.stderr() }
+}
+
+type ChunkSize = Int where 3 <= it <= 200
+
+test "a resumed run agrees with a plain model, however its input arrives" (
+  done: Steps,
+  rest: Steps,
+  chunk_size: ChunkSize,
+  ends_badly: Bool,
+) with scenarios {
+  set_time_limit(120s)
+  var plain = PlainModel {}, lines = List<Text>(), answers = ""
+  for at, step in done + rest {
+    match step {
+      :event(is_positive, terms) => {
+        lines.push("{Int(is_positive)}{features_text(terms)}\r\n")
+        plain.learn(is_positive, terms)
+        if at < done.size { answers.clear() }  // The questions before a skipped event are skipped.
+      }
+      :question(terms) => {
+        lines.push("?{features_text(terms)}\n")
+        answers.add("{plain.score(terms)}\n")
+      }
+      :blank => lines.push(" \n")
+    }
+  }
+
+  ending = if ends_badly { "? a\n" } else { "" }
+  questions =
+    rest.filter_map(step => if step is :question(terms) { some(copy terms) } else { none })
+  with_model(() => {
+    _ = output_of("train m", lines[..done.size].join(""))
+    resumed = run_slowly(
+      "train m --after 0 --snapshot-bytes 1",
+      "\u{feff}" + lines.join("") + ending,
+      chunk_size,
+    )
+    expect (resumed.exit_code, resumed.stdout) == (Int(ends_badly), answers)
+    expect resumed.stderr.starts_with("trainer: line {lines.size + 1}, field 2 ") == ends_badly
+
+    power_loss()
+    expect (event_count(), output_of("weights m")) == (plain.count, plain.printed())
+    expect run_slowly(
+      "score m",
+      questions.map(terms => "{features_text(terms)}\n").join(""),
+      chunk_size,
+    ) == CommandResult { stdout: questions.map(terms => "{plain.score(terms)}\n").join("") }
   })
 }
