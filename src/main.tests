@@ -3,8 +3,8 @@ import model/events { parse_labeled }
 import model/hashing { slot_of }
 import model/logistic { Model, Settings }
 import server/scenarios {
-  CommandResult, check_all_or_nothing, check_concurrent, power_loss, read_file_bytes, remove_file,
-  run_command, set_disk_fault, start_command, wait, write_file,
+  CommandResult, check_all_or_nothing, check_concurrent, kill, power_loss, read_file_bytes,
+  remove_file, run_command, set_disk_fault, start_command, wait, write_file,
 }
 
 const no_model = "trainer: there's no model in that folder, so make one with `trainer init`\n"
@@ -456,5 +456,85 @@ test "a resumed run agrees with a plain model, however its input arrives" (
       questions.map(terms => "{features_text(terms)}\n").join(""),
       chunk_size,
     ) == CommandResult { stdout: questions.map(terms => "{plain.score(terms)}\n").join("") }
+  })
+}
+
+// A killed run can leave an event written but not synced, which the next run only skips.
+test "whatever fails, a resumed run that finishes has saved what it skipped" with scenarios {
+  set_time_limit(120s)
+  with_model(() => {
+    _ = simulate(() => run_command("train m", input: long_event(0)))
+    _ = output_of("train m --after 0", long_event(0))
+    power_loss()
+    expect output_of("weights m") == unbroken_weights([long_event(0)])
+  })
+}
+
+test "whatever fails while a crash is being recovered from, nothing saved is lost" with scenarios {
+  set_time_limit(120s)
+  lines = [0, 1, 2].map(long_event)
+  with_model(() => {
+    kill_a_trainer_in_a_sync()
+    result = simulate(() => run_command("train m --after 0", input: lines.join("")))
+    power_loss()
+    survivors = event_count()
+    expect survivors >= if result.exit_code == 0 { 3 } else { 1 }
+    expect output_of("weights m") == unbroken_weights(lines[..survivors])
+  })
+}
+
+// Leaves long_event(0) saved, and long_event(1) written but not synced.
+fn kill_a_trainer_in_a_sync() {
+  trainer = start_command("train m")
+  trainer.type_text(long_event(0))
+  wait(1s)
+  set_disk_fault(:slow(10s))
+  trainer.type_text(long_event(1))
+  wait(1s)
+  kill()
+  set_disk_fault(:ok)
+}
+
+test "with no room to recover from a crash, train answers nothing and loses nothing"
+    with scenarios {
+  with_model(() => {
+    kill_a_trainer_in_a_sync()
+    set_disk_fault(:full)
+    result = run_command("train m", input: "?\n")
+    expect (result.exit_code, result.stdout) == (3, "")
+    expect result.stderr.ends_with("trainer: the disk has no room to recover the log\n")
+
+    set_disk_fault(:ok)
+    _ = output_of("train m", long_event(2))
+    expect output_of("weights m") == unbroken_weights([0, 1, 2].map(long_event))
+  })
+}
+
+test "whatever fails in init, the commands agree on whether there's a model" with scenarios {
+  with_tool(() => {
+    _ = simulate(() => run_command("init m --slots 8"))
+    power_loss()
+    if run_command("status m").exit_code == 0 {
+      expect run_command("train m").exit_code == 0
+    } else {
+      for command in ["status m", "train m"] {
+        result = run_command(command)
+        expect result.exit_code == 3 and result.stderr.ends_with(no_model)
+      }
+
+      expect run_command("init m --slots 8").exit_code == 0
+    }
+  })
+}
+
+test "an answer that can't be printed stops training, with the events before it saved"
+    with scenarios {
+  with_model(() => {
+    trainer = start_command("train m", has_piped_output: true)
+    trainer.close_output()
+    trainer.type_text("1 a=1\n?\n0 b=1\n")
+    expect trainer.wait_for_exit(1m) == 2
+    power_loss()
+    expect output_of("weights m") == unbroken_weights(["1 a=1"])
   })
 }
