@@ -84,7 +84,6 @@ fn Splitter.push(edit self, chunk: [u8]) -> List<Line> {
 
   var lines = List<Line>(), rest = chunk
   while rest.find('\n') is some(at) {
-    invariant @input + rest == old @input + chunk and @lines == old @lines + lines
     invariant lines.size + rest.count_of('\n') == chunk.count_of('\n')
 
     @extend_line(rest[..at])

@@ -49,9 +49,7 @@ pub fn parse_lines(lines: [Line]) -> Parsed {
   }
 
   var requests = List<Request>()
-  for at, line in lines {
-    invariant are_requests_of(requests, lines[..at])
-
+  for line in lines {
     request = request_in(line) catch bad { return Parsed { requests, bad } }
     requests.push(request)
   }

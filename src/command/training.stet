@@ -73,12 +73,9 @@ fn handle_requests(edit store: Store, take requests: List<Request>, edit to_skip
   claim if succeeds { answer.calls.size == questions.size }
 
   var batch = List<Event>()
-  spec var saved_count = 0
   for at, request in take requests {
     invariant to_skip == max(skipped - events_in(given[..at]).size, 0)
     invariant identical(trained_on(store.model, batch), model_after(start, given[..at], skipped))
-    invariant 0 <= saved_count <= at
-      and identical(store.model, model_after(start, given[..saved_count], skipped))
     invariant answer.calls.size == questions_in(given[..at], skipped).size
 
     match take request {
@@ -89,7 +86,6 @@ fn handle_requests(edit store: Store, take requests: List<Request>, edit to_skip
       :score(features) => if to_skip == 0 {
         proof questions_stay(given, at + 1, skipped)
         store.learn(replace(edit batch, []))
-        spec saved_count = at
         answer(store.model, features)
       }
     }

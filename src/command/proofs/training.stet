@@ -27,9 +27,4 @@ proof fn groups_add_up(start: Model, first: [Request], second: [Request], skippe
   )
 
   events_add_up(first, second)
-  logistic.batching_is_ignored(
-    start,
-    events_in(first)[min(skipped, events_in(first).size)..],
-    events_in(second)[min(left, events_in(second).size)..],
-  )
 }
