@@ -57,6 +57,7 @@ fn handle_requests(edit store: Store, take requests: List<Request>, edit to_skip
   }
 
   // If the disk or the output fails, what's been learned is still a start of the input.
+  claim if fails { Store.learn failed _ or io.write_stdout failed _ }
   claim any count in 0..=given.size {
     identical(store.model, model_after(start, given[..count], skipped))
   }
@@ -144,6 +145,7 @@ pub fn train(
   spec start = old store.model
   claim never uses Stdout except [answer]
   claim (fails Gap) == (after > start.event_count)
+  claim succeeds or fails Gap or handle_lines failed _ or LineReader.next_group failed _
   claim if fails Gap(_) { identical(store.model, start) }
   claim if succeeds {
     are_requests_of(result.requests, result.lines)
