@@ -36,3 +36,5 @@
   events that it skips, and refuses a count that the model hasn't reached.
 - `status`, `score` and `weights` may see events that are written but not yet synced, which a power
   loss could still take away.
+- A log file that has been cut short, as by an unfinished copy, can look like a crash. The model then
+  has only the events before the cut, so check `status` after you restore a backup.
