@@ -1,10 +1,11 @@
 // These tests run the real main on a simulated machine.
+import io
 import model/events { parse_labeled }
 import model/hashing { slot_of }
 import model/logistic { Model, Settings }
 import server/scenarios {
-  CommandResult, check_all_or_nothing, check_concurrent, kill, power_loss, read_file_bytes,
-  remove_file, run_command, set_disk_fault, start_command, wait, write_file,
+  CommandResult, check_all_or_nothing, check_concurrent, kill, main_host, power_loss,
+  read_file_bytes, remove_file, run_command, set_disk_fault, start_command, wait, write_file,
 }
 
 const no_model = "trainer: there's no model in that folder, so make one with `trainer init`\n"
@@ -536,5 +537,19 @@ test "an answer that can't be printed stops training, with the events before it 
     expect trainer.wait_for_exit(1m) == 2
     power_loss()
     expect output_of("weights m") == unbroken_weights(["1 a=1"])
+  })
+}
+
+test "a trainer whose folder is moved stops, and doesn't ask for a new model" with scenarios {
+  with_model(() => {
+    trainer = start_command("train m")
+    trainer.type_text("1 a=1\n")
+    wait(1s)
+    main_host().run_function(() => io.rename("m", "moved") catch _ { panic("it can be moved") })
+    wait(1s)
+    trainer.type_text("0 b=1\n?\n")
+    expect (trainer.wait_for_exit(1m), trainer.stdout()) == (3, "")
+    expect trainer.stderr().ends_with("trainer: saving failed: no such file or folder\n")
+    expect output_of("weights moved") == unbroken_weights(["1 a=1"])
   })
 }
