@@ -79,6 +79,11 @@ pub fn create(folder: Path, settings: Settings) fails Failure {
 
   claim if succeeds { wal.BlockingLog.append returned _ }
 
+  // Having no model is no reason to fail, and a save that fails is reported as one.
+  claim if fails failure {
+    failure is not :no_model and (wal.BlockingLog.append never called or failure is :disk(_))
+  }
+
   var (log, replay) = open_log(folder)
   if replay.model is not none { fail Failure.exists }
   log.append(records.snapshot_record(Model.new(settings))) catch e { fail failure_of(e) }
@@ -170,8 +175,9 @@ pub fn Store.learn(edit self, batch: [Event]) fails Failure {
       and record == records.snapshot_record(trained_on(old @model, batch))
   }
 
-  // Only the disk can refuse a batch.
+  // Only the disk can refuse a batch. The model is open and ours, so it's never missing or busy.
   claim if fails { wal.BlockingLog.append failed _ }
+  claim if fails failure { failure is :disk(_) }
 
   if batch.is_empty() { return }
   @log.append(records.batch_record(batch)) catch e { fail failure_of(e) }
