@@ -549,7 +549,7 @@ test "a trainer whose folder is moved stops, and doesn't ask for a new model" wi
     wait(1s)
     trainer.type_text("0 b=1\n?\n")
     expect (trainer.wait_for_exit(1m), trainer.stdout()) == (3, "")
-    expect trainer.stderr().ends_with("trainer: saving failed: no such file or folder\n")
+    expect trainer.stderr().ends_with("trainer: saving failed: no such file or folder: missing\n")
     expect output_of("weights moved") == unbroken_weights(["1 a=1"])
   })
 }

@@ -14,13 +14,11 @@ const log_files: List<Text> = ["{log_name}.0", "{log_name}.1"]
 
 pub type Failure = no_model | exists | busy | lost_file(name: Text) | disk(message: Text)
 
-fn failure_of(e: error.Error) -> Failure {
-  match e.cause {
-    :missing => :no_model
-    :busy => :busy
-    else => :disk(e.operator_message())
-  }
+fn opening_failure(e: error.Error) -> Failure {
+  if e.cause is :busy { :busy } else { :disk(e.operator_message()) }
 }
+
+fn saving_failure(e: error.Error) -> Failure { :disk("saving failed: {e.operator_message()}") }
 
 // It's none if there's no such file.
 fn file_size(folder: Path, name: Str) -> Int? {
@@ -64,7 +62,7 @@ fn open_log(folder: Path) -> (wal.BlockingLog, Replay) {
 
     replay.apply(record)
   }) catch e {
-    fail failure_of(e)
+    fail opening_failure(e)
   }
 
   (log, replay)
@@ -86,7 +84,7 @@ pub fn create(folder: Path, settings: Settings) fails Failure {
 
   var (log, replay) = open_log(folder)
   if replay.model is not none { fail Failure.exists }
-  log.append(records.snapshot_record(Model.new(settings))) catch e { fail failure_of(e) }
+  log.append(records.snapshot_record(Model.new(settings))) catch e { fail saving_failure(e) }
 }
 
 fn read_log(folder: Path) -> Replay {
@@ -118,7 +116,7 @@ pub fn load(folder: Path) -> Model fails Failure {
     first_delay: 1ms,
     max_delay: 100ms,
   ) catch e {
-    fail failure_of(e)
+    fail if e.cause is :missing { Failure.no_model } else { opening_failure(e) }
   }
 
   replay.model else fail Failure.no_model
@@ -180,7 +178,7 @@ pub fn Store.learn(edit self, batch: [Event]) fails Failure {
   claim if fails failure { failure is :disk(_) }
 
   if batch.is_empty() { return }
-  @log.append(records.batch_record(batch)) catch e { fail failure_of(e) }
+  @log.append(records.batch_record(batch)) catch e { fail saving_failure(e) }
   @saved = proof_only(@saved + [:batch(batch)])
   @model.learn_all(batch)
   @log.checkpoint_if_due(put => {
