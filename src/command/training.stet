@@ -39,10 +39,11 @@ spec fn questions_in(requests: [Request], skipped: Int) -> [Int] {
   }
 }
 
-fn answer(model: Model, features: [Feature]) {
-  claim if succeeds { io.printed() == "{model.score(features)}\n".bytes }
+// It takes the store, whose model only has events once they're saved, and not just any model.
+fn answer(store: Store, features: [Feature]) {
+  claim if succeeds { io.printed() == "{store.model.score(features)}\n".bytes }
 
-  io.write_stdout("{model.score(features)}\n")
+  io.write_stdout("{store.model.score(features)}\n")
 }
 
 // Learns the events and answers the questions, once `to_skip` events have been passed over.
@@ -62,13 +63,12 @@ fn handle_requests(edit store: Store, take requests: List<Request>, edit to_skip
     identical(store.model, model_after(start, given[..count], skipped))
   }
 
-  // Each question is answered in its turn, by the store's model, which only has events once they're
-  // saved.
-  claim before answer(model, features) {
+  // Each question is answered in its turn, when just the events before it have been saved.
+  claim before answer(current, features) {
     questions.get(answer.calls.size) is some(at)
       and given[at] is :score(asked)
       and identical(features, asked)
-      and identical(model, model_after(start, given[..at], skipped))
+      and identical(current.model, model_after(start, given[..at], skipped))
   }
 
   claim if succeeds { answer.calls.size == questions.size }
@@ -87,7 +87,7 @@ fn handle_requests(edit store: Store, take requests: List<Request>, edit to_skip
       :score(features) => if to_skip == 0 {
         proof questions_stay(given, at + 1, skipped)
         store.learn(replace(edit batch, []))
-        answer(store.model, features)
+        answer(store, features)
       }
     }
   }
