@@ -108,6 +108,17 @@ fn handle_lines(
       and to_skip == max(old to_skip - events_in(result).size, 0)
   }
 
+  // All of those lines are handled, just once, even if they're only questions and change no weight.
+  claim never uses Stdout except [handle_requests]
+  claim handle_requests.calls.size == 1
+  claim before handle_requests(current, given, skipped) {
+    identical(current.model, old store.model)
+      and skipped == old to_skip
+      and given.size <= lines.size
+      and are_requests_of(given, lines[..given.size])
+      and (given.size == lines.size or not is_good(lines[given.size]))
+  }
+
   claim if fails BadLine(_) {
     any parse_lines(given) returned parsed {
       identical(given, lines)
@@ -130,6 +141,17 @@ fn handle_lines(
   proof_only(handled)
 }
 
+// Whether `model` and `to_skip` are as the last group left them, or else as the run began.
+spec fn is_as_left(model: Model, to_skip: Int, start: Model, after: Int) -> Bool {
+  if handle_lines called {
+    last handle_lines(latest, _, left) returned _
+      and identical(model, latest.model)
+      and to_skip == left
+  } else {
+    identical(model, start) and to_skip == start.event_count - after
+  }
+}
+
 // What a whole input asked for.
 pub spec data Transcript { lines: List<Line>, requests: List<Request> }
 
@@ -144,6 +166,7 @@ pub fn train(
   spec name = (old reader).name
   spec start = old store.model
   claim never uses Stdout except [answer]
+  claim never uses Stdout except [handle_lines]
   claim (fails Gap) == (after > start.event_count)
   claim succeeds or fails Gap or handle_lines failed _ or LineReader.next_group failed _
   claim if fails Gap(_) { identical(store.model, start) }
@@ -154,6 +177,14 @@ pub fn train(
 
   claim every contents: List<u8> {
     if succeeds and io.holds(name, contents) { are_lines_of(result.lines, contents) }
+  }
+
+  // Each group of lines is handled once, before the next is read, from where the last one left off.
+  claim if succeeds { handle_lines.calls.size == LineReader.next_group.calls.size }
+  claim before handle_lines(current, lines, to_skip) {
+    handle_lines.calls.size + 1 == LineReader.next_group.calls.size
+      and (last LineReader.next_group returned group and lines == group)
+      and is_as_left(current.model, to_skip, start, after)
   }
 
   known = store.model.event_count
@@ -167,6 +198,8 @@ pub fn train(
       if io.holds(name, contents) { source.is_reading(contents) }
     }
 
+    invariant handle_lines.calls.size == LineReader.next_group.calls.size
+    invariant is_as_left(store.model, to_skip, start, after)
     invariant are_requests_of(requests, source.lines)
     invariant identical(store.model, model_after(start, requests, known - after))
     invariant to_skip == max(known - after - events_in(requests).size, 0)
