@@ -553,3 +553,18 @@ test "a trainer whose folder is moved stops, and doesn't ask for a new model" wi
     expect output_of("weights moved") == unbroken_weights(["1 a=1"])
   })
 }
+
+test "whatever fails, a run and its resumption give every answer between them" with scenarios {
+  set_time_limit(120s)
+  input = "? a=1\n1 a=1\n? a=1\n1 a=1\n? a=1\n"
+  with_model(() => {
+    _ = output_of("init unbroken --slots 16 --rate 0.5 --decay 3")
+    answers = output_of("train unbroken", input).lines().map(line => "{line}\n")
+
+    first = simulate(() => run_command("train m", input: input)).stdout
+    power_loss()
+    saved = event_count()
+    expect answers.join("").starts_with(first) and first.lines().size >= saved
+    expect output_of("train m --after 0", input) == answers[saved..].join("")
+  })
+}
