@@ -81,7 +81,7 @@ test "a changed byte in any record is noticed" {
   expect_log_gives(log, if at < sample_record_ends[2] { none } else { sample_model(3) })
 }
 
-// A cut after the snapshot looks like a crash, which is an open question in NOTES.md.
+// A cut after the snapshot looks like a crash.
 test "a log that's cut short gives the events before the cut, if it has its snapshot" {
   log = sample_log()
   size = each(0..log.size)
