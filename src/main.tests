@@ -10,6 +10,8 @@ import server/scenarios {
 
 const no_model = "trainer: there's no model in that folder, so make one with `trainer init`\n"
 
+const unmeasured = "measured 0\nloss none\nrecent-loss none\nbaseline-loss none\n"
+
 fn with_tool(scene: fn()) { scenarios.run(main, autostart: false, scene) }
 
 // Runs a command that has to succeed, and returns what it printed.
@@ -26,9 +28,10 @@ test "a model keeps its settings" with scenarios {
     }
 
     expect output_of("status m")
-      == "events 0\nslots 262144\nrate 0.1\ndecay 1000\ncurrent-rate 0.1\n"
+      == "events 0\nslots 262144\nrate 0.1\ndecay 1000\ncurrent-rate 0.1\nmethod plain\n{unmeasured}"
     expect output_of("init n --slots 10 --rate 2 --decay 5") == ""
-    expect output_of("status n") == "events 0\nslots 10\nrate 2\ndecay 5\ncurrent-rate 2\n"
+    expect output_of("status n")
+      == "events 0\nslots 10\nrate 2\ndecay 5\ncurrent-rate 2\nmethod plain\n{unmeasured}"
   })
 }
 
@@ -566,5 +569,22 @@ test "whatever fails, a run and its resumption give every answer between them" w
     saved = event_count()
     expect answers.join("").starts_with(first) and first.lines().size >= saved
     expect output_of("train m --after 0", input) == answers[saved..].join("")
+  })
+}
+
+// The losses are those of the scores 0.5 and 0.679178699175393, for a 1 and then a 0.
+test "status measures each event once, and no question, bad line or skipped event" with scenarios {
+  with_model(() => {
+    _ = output_of("train m", "? a=1\n1 a=2 b=-1\n")
+    expect run_command("train m --after 0", input: "1 a=2 b=-1\n? a=1\n\n0 a=1\n1 a\n").exit_code
+      == 1
+    _ = output_of("score m", "a=1\n")
+    expect output_of("status m").lines()[5..] == [
+      "method plain",
+      "measured 2",
+      "loss 0.915009",
+      "recent-loss 0.915009",
+      "baseline-loss 0.693147",
+    ]
   })
 }

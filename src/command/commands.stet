@@ -10,6 +10,8 @@ import ./options { Command, Train }
 import ./scoring
 import ./training
 
+fn loss_text(loss: F64?) -> Text { loss?.to_fixed(6) else "none" }
+
 fn status(model: Model) -> Text {
   """
     events {model.event_count}
@@ -17,6 +19,11 @@ fn status(model: Model) -> Text {
     rate {model.settings.rate}
     decay {model.settings.decay}
     current-rate {model.rate()}
+    method plain
+    measured {model.losses.count}
+    loss {loss_text(model.losses.mean())}
+    recent-loss {loss_text(model.losses.recent())}
+    baseline-loss {loss_text(model.losses.baseline())}
 
     """
 }

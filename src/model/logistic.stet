@@ -6,10 +6,10 @@ pub module
 import bytes { Bytes }
 import ./events { Event, Feature }
 import ./hashing { SlotCount, slot_of }
+import ./losses { Losses, Probability }
 
 pub type Rate = F64 where 0.0 < it <= 1000.0
 pub type Decay = Int where it >= 1
-pub type Probability = F64 where 0.0 <= it <= 1.0
 
 // No weight is ever clamped. A change is so much smaller than this that rounding would lose it, so
 // no number of events can carry a weight past here.
@@ -23,6 +23,7 @@ pub type Model {
   pub readonly event_count: Int,
   pub readonly bias: F64,
   pub readonly weights: List<F64>,
+  pub readonly losses: Losses = Losses.new(),
 }
   claim @weights.size == @settings.slots and @event_count >= 0
   claim @bias.abs() <= max_weight and every weight in @weights { weight.abs() <= max_weight }
@@ -100,7 +101,8 @@ fn Model.learn(edit self, event: Event) {
   claim identical(@settings, old @settings)
 
   target = if event.is_positive { 1.0 } else { 0.0 }
-  step = @rate() * (target - @score(event.features))
+  score = @score(event.features)
+  step = @rate() * (target - score)
   @bias = moved(@bias, step)
   for at, feature in event.features {
     invariant every each, weight in @weights {
@@ -111,6 +113,7 @@ fn Model.learn(edit self, event: Event) {
     @weights[slot] = moved(@weights[slot], step * feature.value)
   }
 
+  @losses.measure(score, event.is_positive)
   @event_count += 1
 }
 

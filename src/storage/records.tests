@@ -40,7 +40,25 @@ test "records keep their layout" {
   expect codec.hex(batch_record(batch))
     == "c1f8c5a202d16d49dc01a202df3094914161e200000000000000404162e2000000000000f0bf0060"
   expect codec.hex(snapshot_record(model))
-    == "c12ea1840e13981c274182c483e4324836d8f4e2000000000000e03f0a0802f10800000000000000"
-      + "00000000000000d0bf000000000000e03f0000000000000000000000000000000000000000000000"
-      + "0000000000000000000000000000000000e2601e3a1c767092bf"
+    == "c12ea1850e13981c274182c4e4e983e4324836d8f4e2000000000000e03f0a0802f1080000000000"
+      + "000000000000000000d0bf000000000000e03f000000000000000000000000000000000000000000"
+      + "00000000000000000000000000000000000000e2601e3a1c767092bf847714822e2d9645e401e29a"
+      + "d24ac02d4ee83fe29ad24ac02d4ef83f02"
+}
+
+// The same model as above, as it was saved before there were losses.
+const first_snapshot_hex =
+  "c12ea1840e13981c274182c483e4324836d8f4e2000000000000e03f0a0802f10800000000000000"
+    + "00000000000000d0bf000000000000e03f0000000000000000000000000000000000000000000000"
+    + "0000000000000000000000000000000000e2601e3a1c767092bf"
+
+test "a snapshot in the first layout goes on learning with the same bits" (later: List<Event>) {
+  var replay = Replay.new(), unbroken = new_model()
+  expect replay.apply(codec.from_hex(first_snapshot_hex) else panic("it's hex"))
+  expect replay.apply(batch_record(later))
+  unbroken.learn_all([parse_labeled("1 a=2 b=-1"), parse_labeled("0")] + later)
+
+  model = replay.model else panic("it has a snapshot")
+  expect model.settings == unbroken.settings and bits_of(model) == bits_of(unbroken)
+  expect (model.event_count, model.losses.count) == (2 + later.size, later.size)
 }

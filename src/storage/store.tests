@@ -56,13 +56,20 @@ fn sample_model(count: Int) -> Model {
   model
 }
 
+// The sample is from before there were losses, so the event in its snapshot was never measured.
+fn is_sample(found: Model, expected: Model) -> Bool {
+  (found.settings, found.event_count) == (expected.settings, expected.event_count)
+    and (found.bias, found.weights) == (expected.bias, expected.weights)
+    and found.losses.count == expected.event_count - 1
+}
+
 // Puts `log` in a folder, and expects `load` and `open` both to give this model, or to refuse it.
 fn expect_log_gives(log: [u8], expected: Model?) {
   Fs.write_file("m/model.0", "\n{"-".repeat(62)}\n")
   Fs.write_file("m/model.1", log)
   if expected is some(model) {
-    expect load("m") == model
-    expect open("m", snapshot_bytes: 1000).model == model
+    expect is_sample(load("m"), model)
+    expect is_sample(open("m", snapshot_bytes: 1000).model, model)
   } else {
     expect load("m") fails :disk(_)
     expect open("m", snapshot_bytes: 1000) fails :disk(_)
