@@ -201,7 +201,7 @@ test "--after skips what has been learned, and refuses a gap" with scenarios {
 
 // What `weights m` should print after these lines, worked out in memory with no log.
 fn unbroken_weights(lines: [Text]) -> Text {
-  var model = Model.new(Settings { slots: 16, rate: 0.5, decay: 3 })
+  var model = Model.new(Settings { slots: 16, rate: 0.5, method: :plain(3) })
   model.learn_all(lines.map(line => parse_labeled(line)))
 
   var printed = "bias {model.bias}\n"

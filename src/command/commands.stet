@@ -13,13 +13,16 @@ import ./training
 fn loss_text(loss: F64?) -> Text { loss?.to_fixed(6) else "none" }
 
 fn status(model: Model) -> Text {
+  method_lines = match model.settings.method {
+    :plain(decay) => "decay {decay}\ncurrent-rate {model.rate()}\nmethod plain"
+    :adaptive => "method adaptive"
+  }
+
   """
     events {model.event_count}
     slots {model.settings.slots}
     rate {model.settings.rate}
-    decay {model.settings.decay}
-    current-rate {model.rate()}
-    method plain
+    {method_lines}
     measured {model.losses.count}
     loss {loss_text(model.losses.mean())}
     recent-loss {loss_text(model.losses.recent())}
@@ -63,7 +66,7 @@ fn dispatch(command: Command) {
       store.create(folder.path(), Settings {
         slots: init.slots,
         rate: init.rate,
-        decay: init.decay,
+        method: :plain(init.decay),
       })
     }
     :train(folder, options) => train(folder.path(), options)

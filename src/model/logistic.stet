@@ -3,6 +3,8 @@
 // Replay repeats this arithmetic, so changing it, or even its order, changes saved models.
 pub module
 
+part adaptive
+
 import bytes { Bytes }
 import ./events { Event, Feature }
 import ./hashing { SlotCount, slot_of }
@@ -15,8 +17,30 @@ pub type Decay = Int where it >= 1
 // no number of events can carry a weight past here.
 const max_weight = 1e45
 
+// A plain model has one rate, which decays. In an adaptive one, each slot has its own scale and
+// rate.
+pub type Method = plain(decay: Decay) | adaptive
+
 // These are fixed when a model is made.
-pub data Settings { slots: SlotCount, rate: Rate, decay: Decay }
+pub data Settings { slots: SlotCount, rate: Rate, method: Method }
+
+pub Settings is Bytes {
+  version = 2
+
+  fn upgrade(take old: SettingsV1) -> Settings {
+    Settings { slots: old.slots, rate: old.rate, method: :plain(old.decay) }
+  }
+}
+
+// The settings as they were saved when every model was plain.
+data SettingsV1 { slots: SlotCount, rate: Rate, decay: Decay }
+
+pub SettingsV1 is Bytes
+
+// A plain model has no scales or sums, and takes no memory for them.
+fn Settings.adaptive_slots(self) -> Size {
+  if @method is :adaptive { @slots } else { 0 }
+}
 
 pub type Model {
   pub readonly settings: Settings,
@@ -24,25 +48,45 @@ pub type Model {
   pub readonly bias: F64,
   pub readonly weights: List<F64>,
   pub readonly losses: Losses = Losses.new(),
+  pub readonly scales: List<F64> = [],  // the largest input that each slot has learned from
+  pub readonly sums: List<F64> = [],    // the sum of the squares of each slot's gradients
+  pub readonly bias_sum: F64 = 0.0,
 }
   claim @weights.size == @settings.slots and @event_count >= 0
   claim @bias.abs() <= max_weight and every weight in @weights { weight.abs() <= max_weight }
+  claim @scales.size == @settings.adaptive_slots() and @sums.size == @scales.size
+  claim every scale in @scales { 0.0 <= scale <= max_weight }
+  claim 0.0 <= @bias_sum <= max_weight and every sum in @sums { 0.0 <= sum <= max_weight }
 
-pub Model is Bytes
+pub Model is Bytes { is_saved = true }
 
 pub fn Model.new(settings: Settings) -> Model {
   claim identical(result.settings, settings) and result.event_count == 0
   claim result.bias == 0.0 and every weight in result.weights { weight == 0.0 }
+  claim result.bias_sum == 0.0 and every sum in result.sums { sum == 0.0 }
+  claim every scale in result.scales { scale == 0.0 }
 
-  Model { settings, event_count: 0, bias: 0.0, weights: List.filled(settings.slots, 0.0) }
+  Model {
+    settings,
+    event_count: 0,
+    bias: 0.0,
+    weights: List.filled(settings.slots, 0.0),
+    scales: List.filled(settings.adaptive_slots(), 0.0),
+    sums: List.filled(settings.adaptive_slots(), 0.0),
+  }
 }
 
-// The learning rate for the next event.
+// The learning rate for the next event. An adaptive model divides it again for each slot.
 pub fn Model.rate(self) -> F64 {
   claim 0.0 <= result <= 1001.0
-  claim identical(result, @settings.rate / (1.0 + F64(@event_count) / F64(@settings.decay)).sqrt())
+  claim if @settings.method is :plain(decay) {
+    identical(result, @settings.rate / (1.0 + F64(@event_count) / F64(decay)).sqrt())
+  }
 
-  @settings.rate / (1.0 + F64(@event_count) / F64(@settings.decay)).sqrt()
+  match @settings.method {
+    :plain(decay) => @settings.rate / (1.0 + F64(@event_count) / F64(decay)).sqrt()
+    :adaptive => @settings.rate
+  }
 }
 
 // The bias, plus each feature's value times the weight in its slot, added in order.
@@ -52,15 +96,28 @@ spec fn margin_of(model: Model, features: [Feature]) -> F64 {
   margin_of(model, features[..features.size - 1]) + weight * last.value
 }
 
-// The probability that an event with these features is positive.
-pub fn Model.score(self, features: [Feature]) -> Probability {
-  claim identical(result, 1.0 / (1.0 + (-margin_of(self, features)).exp()))
+fn Model.plain_margin(self, features: [Feature]) -> F64 {
+  claim identical(result, margin_of(self, features))
 
   var margin = @bias
   for at, feature in features {
     invariant identical(margin, margin_of(self, features[..at]))
 
     margin += @weights[slot_of(feature.name, @settings.slots)] * feature.value
+  }
+
+  margin
+}
+
+// The probability that an event with these features is positive.
+pub fn Model.score(self, features: [Feature]) -> Probability {
+  claim if @settings.method is :plain(_) {
+    identical(result, 1.0 / (1.0 + (-margin_of(self, features)).exp()))
+  }
+
+  margin = match @settings.method {
+    :plain(_) => @plain_margin(features)
+    :adaptive => @adaptive_margin(features)
   }
 
   1.0 / (1.0 + (-margin).exp())
@@ -82,13 +139,34 @@ spec fn weight_after(model: Model, slot: Int, features: [Feature], step: F64) ->
   if slot_of(last.name, model.settings.slots) == slot { weight + step * last.value } else { weight }
 }
 
-fn Model.learn(edit self, event: Event) {
-  // The step is the rate times the error, both from before the event. The bias takes all of it.
-  spec error = (if event.is_positive { 1.0 } else { 0.0 }) - (old @score(event.features))
-  spec full_step = (old @rate()) * error
-  claim identical(@bias, old @bias + full_step)
+fn Model.plain_step(edit self, features: [Feature], error: F64) {
+  proved require error.abs() <= 1.0
+  claim identical(self, Model { ..old self, bias: @bias, weights: @weights })
+  claim identical(@bias, old @bias + (old @rate()) * error)
   claim every slot, weight in @weights {
-    identical(weight, weight_after(old self, slot, event.features, full_step))
+    identical(weight, weight_after(old self, slot, features, (old @rate()) * error))
+  }
+
+  step = @rate() * error
+  @bias = moved(@bias, step)
+  for at, feature in features {
+    invariant every each, weight in @weights {
+      identical(weight, weight_after(old self, each, features[..at], step))
+    }
+
+    slot = slot_of(feature.name, @settings.slots)
+    @weights[slot] = moved(@weights[slot], step * feature.value)
+  }
+}
+
+fn Model.learn(edit self, event: Event) {
+  // A plain step is the rate times the error, both from before the event. The bias takes all of it.
+  spec full_error = (if event.is_positive { 1.0 } else { 0.0 }) - (old @score(event.features))
+  spec full_step = (old @rate()) * full_error
+  claim if @settings.method is :plain(_) {
+    identical(@bias, old @bias + full_step) and every slot, weight in @weights {
+      identical(weight, weight_after(old self, slot, event.features, full_step))
+    }
   }
 
   // An event never disturbs what was learned about names in other slots.
@@ -100,17 +178,11 @@ fn Model.learn(edit self, event: Event) {
   claim @event_count == old @event_count + 1
   claim identical(@settings, old @settings)
 
-  target = if event.is_positive { 1.0 } else { 0.0 }
   score = @score(event.features)
-  step = @rate() * (target - score)
-  @bias = moved(@bias, step)
-  for at, feature in event.features {
-    invariant every each, weight in @weights {
-      identical(weight, weight_after(old self, each, event.features[..at], step))
-    }
-
-    slot = slot_of(feature.name, @settings.slots)
-    @weights[slot] = moved(@weights[slot], step * feature.value)
+  error = (if event.is_positive { 1.0 } else { 0.0 }) - score
+  match @settings.method {
+    :plain(_) => @plain_step(event.features, error)
+    :adaptive => @adaptive_step(event.features, error)
   }
 
   @losses.measure(score, event.is_positive)

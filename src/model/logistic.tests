@@ -1,7 +1,9 @@
 import random
 import ./events { Value, parse_labeled, parse_unlabeled }
 
-const usual = Settings { slots: 1024, rate: 0.5, decay: 100 }
+const usual = Settings { slots: 1024, rate: 0.5, method: :plain(100) }
+
+const adaptive = Settings { ..usual, method: :adaptive }
 
 fn trained(settings: Settings, lines: [Text]) -> Model {
   var model = Model.new(settings)
@@ -92,12 +94,16 @@ table Extreme | value: Value {
 }
 
 test "extreme events can't ruin the model" (examples: List<(Bool, List<(u8, Extreme)>)>) {
-  var model = Model.new(Settings { slots: 3, rate: 1000.0, decay: Int.max_value() })
+  method = each(Method.plain(Int.max_value()), Method.adaptive)
+  var model = Model.new(Settings { slots: 3, rate: 1000.0, method })
   for (is_positive, pairs) in examples {
     features = pairs.map(((name, extreme)) => Feature { name: [name], value: extreme.value })
     model.learn(Event { is_positive, features })
     expect model.bias.is_finite() and model.weights.all(weight => weight.is_finite())
     expect 0.0 <= model.score(features) <= 1.0
+    for loss in [model.losses.mean(), model.losses.recent(), model.losses.baseline()] {
+      expect loss is some(figure) and 0.0 <= figure <= 34.54
+    }
   }
 }
 
@@ -125,7 +131,7 @@ test "learning an event moves its score toward its label" (
   is_positive: Bool,
   value: i8,
 ) {
-  var model = Model.new(usual)
+  var model = Model.new(each(usual, adaptive))
   model.learn_all(history)
   features = parse_unlabeled("a={value}")
   earlier = model.score(features)
@@ -135,4 +141,68 @@ test "learning an event moves its score toward its label" (
   } else {
     model.score(features) <= earlier
   }
+}
+
+test "an adaptive slot learns once from the sum of its values, unless that's zero" {
+  expect trained(adaptive, ["0 a=1 b=5 a=2 c=0 b=-5"]) == trained(adaptive, ["0 a=3"])
+  expect trained(Settings { ..adaptive, slots: 1 }, ["1 a=1e20 b=1e20"]).scales == [2e20]
+}
+
+test "a plain model keeps no scales or sums" {
+  model = trained(usual, ["1 a=2"])
+  expect model.scales.is_empty() and model.sums.is_empty()
+}
+
+type Letter = u8 where it < 6
+
+// A value that can be doubled.
+type Half = usual(i8) | tiny(i8) | huge(i8) | any_bits(HalfValue)
+type HalfValue = F64 where -5e19 <= it <= 5e19
+
+fn Half.value(self) -> F64 {
+  match self {
+    :usual(n) => F64(n) / 10.0
+    :tiny(n) => F64(n) * 5e-324
+    :huge(n) => F64(n) / 128.0 * 5e19
+    :any_bits(value) => value
+  }
+}
+
+// Six names have to share three slots.
+test "doubling every value in a slot changes no adaptive score" (
+  examples: List<(Bool, List<(Letter, Half)>)>,
+) {
+  doubled_slot = each(0..3)
+  var model = Model.new(Settings { ..adaptive, slots: 3 }), other = copy model
+  for (is_positive, pairs) in examples {
+    features = pairs.map(((name, half)) => Feature { name: [name], value: half.value() })
+    doubled = features.map(feature => {
+      factor = if slot_of(feature.name, 3) == doubled_slot { 2.0 } else { 1.0 }
+      Feature { ..feature, value: feature.value * factor }
+    })
+
+    expect model.score(features).bits() == other.score(doubled).bits()
+    model.learn(Event { is_positive, features })
+    other.learn(Event { is_positive, features: doubled })
+    expect model.score(features).bits() == other.score(doubled).bits()
+  }
+}
+
+// Clicks depend on the ad, and the price is noise.
+fn click_log() -> List<Text> {
+  var rng = random.new(7), lines = List<Text>()
+  for _ in 0..20_000 {
+    ad = rng.below(10)
+    is_clicked = rng.float() < if ad == 0 { 0.4 } else { 0.02 }
+    lines.push("{Int(is_clicked)} ad{ad}=1 price={1 + rng.below(300)}")
+  }
+
+  lines
+}
+
+test "a raw price spoils a plain model but not an adaptive one, and the losses show it" {
+  method = each(Method.plain(1000), Method.adaptive)
+  losses = trained(Settings { slots: 1024, rate: 0.1, method }, click_log()).losses
+  (some(recent), some(baseline)) = (losses.recent(), losses.baseline()) else panic("it has events")
+  expect if method is :adaptive { recent < 0.8 * baseline } else { recent > 4.0 * baseline }
 }

@@ -2,7 +2,9 @@ import codec
 import model/events { parse_labeled }
 import model/logistic { Settings }
 
-fn new_model() -> Model { Model.new(Settings { slots: 8, rate: 0.5, decay: 10 }) }
+fn new_model() -> Model {
+  Model.new(Settings { slots: 8, rate: 0.5, method: :plain(10) })
+}
 
 fn bits_of(model: Model) -> List<u64> { [model.bias.bits()] + model.weights.map(w => w.bits()) }
 
@@ -40,10 +42,19 @@ test "records keep their layout" {
   expect codec.hex(batch_record(batch))
     == "c1f8c5a202d16d49dc01a202df3094914161e200000000000000404162e2000000000000f0bf0060"
   expect codec.hex(snapshot_record(model))
-    == "c12ea1850e13981c274182c4e4e983e4324836d8f4e2000000000000e03f0a0802f1080000000000"
-      + "000000000000000000d0bf000000000000e03f000000000000000000000000000000000000000000"
-      + "00000000000000000000000000000000000000e2601e3a1c767092bf847714822e2d9645e401e29a"
-      + "d24ac02d4ee83fe29ad24ac02d4ef83f02"
+    == "c12ea1880e13981c27418e68c782e79b82c4e4e9840000e432755cd8f402e2000000000000e03fc1"
+      + "d9ec0a0802f1080000000000000000000000000000d0bf000000000000e03f000000000000000000"
+      + "00000000000000000000000000000000000000000000000000000000000000e20000000000000000"
+      + "f100f100e2601e3a1c767092bf847714822e2d9645e401e29ad24ac02d4ee83fe29ad24ac02d4ef8"
+      + "3f02"
+
+  var adaptive = Model.new(Settings { slots: 1, rate: 0.5, method: :adaptive })
+  adaptive.learn_all(batch[..1])
+  expect codec.hex(snapshot_record(adaptive))
+    == "c12ea1880e13981c27418e68c782e79b82c4e4e9840000e432755cd8f402e2000000000000e03fc0"
+      + "8c3f0101f101d9edbfc5259fcc3fe2000000000000d03ff101000000000000f03ff1010000000000"
+      + "00d03fe2d9edbfc5259fcc3f847714822e2d9645e401e2ef39fafe422ee63fe2ef39fafe422ee63f"
+      + "01"
 }
 
 // The same model as above, as it was saved before there were losses.

@@ -4,13 +4,14 @@ import model/events { parse_labeled }
 
 with Fs, Disk, FileInfo, FileControl = FakeDisk.new()
 
-const settings = Settings { slots: 8, rate: 0.5, decay: 10 }
+const settings = Settings { slots: 8, rate: 0.5, method: :plain(10) }
 
 fn log_bytes() -> Int { Fs.files.values().sum(file => file.size) }
 
 test "the files always replay to the model that's in memory" (batches: List<List<Event>>) {
-  create("m", settings)
-  var store = open("m", snapshot_bytes: each(1, 1 << 20)), expected = Model.new(settings)
+  chosen = each(settings, Settings { ..settings, method: :adaptive })
+  create("m", chosen)
+  var store = open("m", snapshot_bytes: each(1, 1 << 20)), expected = Model.new(chosen)
   for batch in batches {
     store.learn(batch)
     expected.learn_all(batch)
