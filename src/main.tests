@@ -588,3 +588,46 @@ test "status measures each event once, and no question, bad line or skipped even
     ]
   })
 }
+
+test "an adaptive model learns from raw values" with scenarios {
+  with_tool(() => {
+    expect output_of("init m --adaptive --slots 16 --rate 0.5") == ""
+    expect output_of(
+      "train m",
+      "? price=200\n1 price=200 ad=1\n? price=50\n0 price=150 price=250 lunch=0\n\n1 ad=-2\n? ad=1\n",
+    ) == "0.5\n0.5694257213599629\n0.5461619611082683\n"
+    expect output_of("score m", "price=400\nprice=1e20\nprice=100\nad=1 ad=-1\nlunch=7\n").lines()
+      == [
+        "0.5422500273723052", "0.5422500273723052", "0.5452013181716822", "0.5461843868866286",
+        "0.5461843868866286",
+      ]
+    expect output_of("weights m")
+      == "bias 0.18526564662803813\n0 -0.00018094933533946422 2\n1 -0.015861570199050268 400\n"
+    expect output_of("status m")
+      == "events 3\nslots 16\nrate 0.5\nmethod adaptive\n"
+        + "measured 3\nloss 0.818243\nrecent-loss 0.818243\nbaseline-loss 0.636514\n"
+  })
+}
+
+test "an adaptive model has the usual defaults, and can't be given a decay" with scenarios {
+  options = each("--adaptive --decay 1000", "--decay 1 --adaptive", "--adaptive --decay 0")
+  with_tool(() => {
+    result = run_command("init m {options}")
+    expect (result.exit_code, result.stdout) == (2, "") and result.stderr.contains("decay")
+    expect read_file_bytes("m/model.0") is none and read_file_bytes("m/model.1") is none
+
+    _ = output_of("init m --adaptive")
+    expect output_of("status m")
+      == "events 0\nslots 262144\nrate 0.1\nmethod adaptive\n{unmeasured}"
+    expect output_of("weights m") == "bias 0\n"
+  })
+}
+
+// The first event takes the bias so high that the second has no error.
+test "weights lists an adaptive slot that has a scale, even if its weight is zero" with scenarios {
+  with_tool(() => {
+    _ = output_of("init m --adaptive --slots 16 --rate 1000")
+    _ = output_of("train m", "1\n1 a=-3\n")
+    expect output_of("weights m").lines()[1..] == ["10 0 3"]
+  })
+}

@@ -3,7 +3,7 @@ pub module
 
 import io
 import system
-import model/logistic { Model, Settings }
+import model/logistic { Model }
 import storage/store
 import ./input { BadLine }
 import ./options { Command, Train }
@@ -35,8 +35,13 @@ fn status(model: Model) -> Text {
 fn print_weights(model: Model) {
   io.with_stdout(add => {
     add("bias {model.bias}\n")
-    for slot, weight in model.weights {
-      if weight != 0.0 { add("{slot} {weight}\n") }
+    match model.settings.method {
+      :plain(_) => for slot, weight in model.weights {
+        if weight != 0.0 { add("{slot} {weight}\n") }
+      }
+      :adaptive => for slot, scale in model.scales {
+        if scale != 0.0 { add("{slot} {model.weights[slot]} {scale}\n") }
+      }
     }
   })
 }
@@ -62,13 +67,7 @@ fn train(folder: Path, options: Train) {
 
 fn dispatch(command: Command) {
   match command {
-    :init(folder, init) => {
-      store.create(folder.path(), Settings {
-        slots: init.slots,
-        rate: init.rate,
-        method: :plain(init.decay),
-      })
-    }
+    :init(folder, init) => store.create(folder.path(), init.settings())
     :train(folder, options) => train(folder.path(), options)
     :score(folder, options) => {
       scoring.score(io.reader_or_stdin(options.file?.path()), store.load(folder.path()))

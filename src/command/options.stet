@@ -3,7 +3,7 @@ pub module
 
 import cli
 import model/hashing { SlotCount }
-import model/logistic { Decay, Rate }
+import model/logistic { Decay, Method, Rate, Settings }
 
 // Trains a logistic regression model one event at a time, and keeps it in the folder MODEL.
 pub type Command =
@@ -11,14 +11,22 @@ pub type Command =
   | train(model: cli.File, Train)  // learn from `1 free=2 winner=1`, and score `? free=1`
   | score(model: cli.File, Score)  // print a probability for each line such as `free=1`
   | status(model: cli.File)        // print the settings, the count of events and the losses
-  | weights(model: cli.File)       // print the bias, and each slot whose weight isn't zero
+  | weights(model: cli.File)       // print the bias, and each slot that has learned something
 
 pub Command is cli.Cli
 
 pub data Init {
   slots: SlotCount = 262_144,  // hash the names of features into N weights
-  rate: Rate = 0.1,            // start with this learning rate
-  decay: Decay = 1000,         // after t events, divide the rate by sqrt(1 + t / N)
+  rate: Rate = 0.1,  // start with this learning rate
+  decay: Decay?,  // after t events, divide the rate by sqrt(1 + t / N), where N is 1000 by default
+  adaptive: Bool,  // give each slot its own scale and rate, so that values need no scaling
+} where not adaptive or decay is none, "--decay can't be used with --adaptive"
+
+const default_decay = 1000
+
+pub fn Init.settings(self) -> Settings {
+  method: Method = if @adaptive { :adaptive } else { :plain(@decay else default_decay) }
+  Settings { slots: @slots, rate: @rate, method }
 }
 
 pub type EventCount = Int where it >= 0
