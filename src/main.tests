@@ -63,13 +63,23 @@ test "of two inits at once, one wins" with scenarios {
   })
 }
 
+table Kind | options: Str {
+  plain    | "--slots 16 --rate 0.5 --decay 3"
+  adaptive | "--slots 16 --rate 0.5 --adaptive"
+}
+
 // Runs a test on a machine that has a small, new model in m.
-fn with_model(scene: fn()) {
+fn with_model_of(kind: Kind, scene: fn()) {
   with_tool(() => {
-    _ = output_of("init m --slots 16 --rate 0.5 --decay 3")
+    _ = output_of("init m {kind.options}")
     scene()
   })
 }
+
+fn with_model(scene: fn()) { with_model_of(:plain, scene) }
+
+// All that can be seen of a model.
+fn report_of(folder: Str) -> Text { output_of("status {folder}") + output_of("weights {folder}") }
 
 fn event_count() -> Int {
   count = output_of("status m").lines()[0].trim_prefix("events ").to_int()
@@ -174,7 +184,7 @@ test "a line is scored as soon as it arrives" with scenarios {
 test "a model can be scored while it's trained, even during a snapshot" with scenarios {
   training = "train m --snapshot-bytes 1"
   event = "1 {"a".repeat(1000)}=1\n"
-  with_model(() => {
+  with_model_of(each(Kind.all), () => {
     if each(true, false) {
       check_concurrent(training, "score m", ["weights m"], first_input: event, second_input: "\n")
     } else {
@@ -215,16 +225,23 @@ fn unbroken_weights(lines: [Text]) -> Text {
 // The long names make the log outgrow the last snapshot, so that another is due.
 fn long_event(i: Int) -> Text { "{i % 2} a=0.{i}7 b{i}=-1.3 {"c".repeat(400)}=0.1\n" }
 
+// The other file has only a header.
+fn log_in_use() -> Text {
+  size_of_first = read_file_bytes("m/model.0")?.size else panic("init made it")
+  if size_of_first > 64 { "m/model.0" } else { "m/model.1" }
+}
+
 test "whatever fails, an event is learned whole or not at all" with scenarios {
   snapshot_bytes = each(1, 1_000_000)
-  with_model(() => {
+  with_model_of(each(Kind.all), () => {
     _ = output_of("train m", long_event(0))
+    old_log = log_in_use()
     check_all_or_nothing(
       "train m --after 1 --snapshot-bytes {snapshot_bytes}",
       input: long_event(1),
       reads: ["status m", "weights m"],
       // If the old log can't be emptied after a snapshot, it stays, but it's never replayed.
-      ignored_files: ["m/model.0"],
+      ignored_files: [old_log],
     )
   })
 }
@@ -252,6 +269,23 @@ test "whatever fails, the weights are those of an unbroken run" with scenarios {
     _ = output_of("train m --after 0", lines.join(""))
     expect output_of("weights m") == unbroken_weights(lines)
     expect event_count() == lines.size
+  })
+}
+
+// The second event's name is long enough to make a snapshot of either kind due.
+test "whatever fails, status and weights print what an unbroken run leaves" with scenarios {
+  set_time_limit(120s)
+  kind = each(Kind.all)
+  lines = [long_event(0), "1 a=-3 {"d".repeat(800)}=200\n", long_event(2)]
+  with_model_of(kind, () => {
+    _ = simulate(() => run_command("train m --snapshot-bytes 1", input: lines.join("?\n")))
+    power_loss()
+    _ = output_of("init unbroken {kind.options}")
+    _ = output_of("train unbroken", lines[..event_count()].join(""))
+    expect report_of("m") == report_of("unbroken")
+
+    for folder in ["m", "unbroken"] { _ = output_of("train {folder} --after 0", lines.join("")) }
+    expect report_of("m") == report_of("unbroken") and event_count() == lines.size
   })
 }
 
@@ -361,7 +395,7 @@ test "an empty file in place of the one in use isn't taken for a new folder" wit
   })
 }
 
-type Word = a | b | c
+type Word = a | b | c | price  // price shares a slot with b.
 data Term { word: Word, value: i8 }
 type Terms = List<Term> where it.size <= 3
 type Step = event(is_positive: Bool, Terms) | question(Terms) | blank
@@ -372,34 +406,90 @@ fn features_text(terms: [Term]) -> Text {
 }
 
 // The model in m, worked out from README.md alone. It shares only the hash with the program.
-type PlainModel { count: Int = 0, bias: F64 = 0.0, weights: [F64; 16] = [0.0; 16] }
+type SlowModel {
+  kind: Kind,
+  count: Int = 0,
+  bias: F64 = 0.0,
+  bias_sum: F64 = 0.0,
+  weights: [F64; 16] = [0.0; 16],
+  scales: [F64; 16] = [0.0; 16],
+  sums: [F64; 16] = [0.0; 16],
+  outcomes: List<(F64, Bool)> = [],  // each event's score and label
+}
 
-fn PlainModel.score(self, terms: [Term]) -> F64 {
+// A plain model's slots and values, or an adaptive model's slots and their x.
+fn SlowModel.inputs(self, terms: [Term]) -> List<(Int, F64)> {
+  values = terms.map(term => (Int(slot_of(term.word.name, 16)), F64(term.value) / 64.0))
+  if @kind is :plain { return values }
+
+  var xs = [0.0; 16], slots = List<Int>()
+  for (slot, value) in values {
+    xs[slot] += value
+    slots.push_unique(slot)
+  }
+
+  slots.filter(slot => xs[slot] != 0.0).map(slot => (slot, xs[slot]))
+}
+
+fn SlowModel.score(self, terms: [Term]) -> F64 {
   var margin = @bias
-  for term in terms {
-    margin += @weights[slot_of(term.word.name, 16)] * (F64(term.value) / 64.0)
+  for (slot, x) in @inputs(terms) {
+    margin += @weights[slot] * if @kind is :plain { x } else { x / max(@scales[slot], x.abs()) }
   }
 
   1.0 / (1.0 + (-margin).exp())
 }
 
-fn PlainModel.learn(edit self, is_positive: Bool, terms: [Term]) {
-  step = 0.5 / (1.0 + F64(@count) / 3.0).sqrt() * (F64(Int(is_positive)) - @score(terms))
-  @bias += step
-  for term in terms {
-    @weights[slot_of(term.word.name, 16)] += step * (F64(term.value) / 64.0)
+fn SlowModel.learn(edit self, is_positive: Bool, terms: [Term]) {
+  @outcomes.push((@score(terms), is_positive))
+  error = F64(Int(is_positive)) - @score(terms)
+  match @kind {
+    :plain => {
+      step = 0.5 / (1.0 + F64(@count) / 3.0).sqrt() * error
+      @bias += step
+      for (slot, value) in @inputs(terms) { @weights[slot] += step * value }
+    }
+    :adaptive => {
+      @bias_sum += error * error
+      @bias += 0.5 * error / (1.0 + @bias_sum).sqrt()
+      for (slot, x) in @inputs(terms) {
+        @scales[slot] = max(@scales[slot], x.abs())
+        d = error * (x / @scales[slot])
+        @sums[slot] += d * d
+        @weights[slot] += 0.5 * d / (1.0 + @sums[slot]).sqrt()
+      }
+    }
   }
 
   @count += 1
 }
 
-fn PlainModel.printed(self) -> Text {
+fn SlowModel.printed(self) -> Text {
   var printed = "bias {@bias}\n"
   for slot, weight in @weights {
-    if weight != 0.0 { printed.add("{slot} {weight}\n") }
+    if @kind is :plain and weight != 0.0 { printed.add("{slot} {weight}\n") }
+    if @scales[slot] != 0.0 { printed.add("{slot} {weight} {@scales[slot]}\n") }
   }
 
   printed
+}
+
+fn mean_loss(outcomes: [(F64, Bool)]) -> Text {
+  var total = 0.0
+  for (score, is_positive) in outcomes {
+    total -= max(if is_positive { score } else { 1.0 - score }, 1e-15).ln()
+  }
+
+  (total / F64(outcomes.size)).to_fixed(6)
+}
+
+// The last lines of `status`. With so few events, the recent loss is the mean.
+fn SlowModel.figures(self) -> Text {
+  if @count == 0 { return "method {@kind.name}\n{unmeasured}" }
+  share = F64(@outcomes.count(outcome => outcome.1)) / F64(@count)
+  loss = mean_loss(@outcomes)
+  baseline = mean_loss(@outcomes.map(outcome => (share, outcome.1)))
+  "method {@kind.name}\nmeasured {@count}\nloss {loss}\nrecent-loss {loss}\nbaseline-loss {baseline}\n"
 }
 
 // Gives a command its input a few bytes at a time. It stops early if the command does.
@@ -417,24 +507,25 @@ fn run_slowly(arguments: Str, input: Str, chunk_size: Int) -> CommandResult {
 
 type ChunkSize = Int where 3 <= it <= 200
 
-test "a resumed run agrees with a plain model, however its input arrives" (
+test "a resumed run agrees with a slow model, however its input arrives" (
+  kind: Kind,
   done: Steps,
   rest: Steps,
   chunk_size: ChunkSize,
   ends_badly: Bool,
 ) with scenarios {
   set_time_limit(120s)
-  var plain = PlainModel {}, lines = List<Text>(), answers = ""
+  var slow = SlowModel { kind }, lines = List<Text>(), answers = ""
   for at, step in done + rest {
     match step {
       :event(is_positive, terms) => {
         lines.push("{Int(is_positive)}{features_text(terms)}\r\n")
-        plain.learn(is_positive, terms)
+        slow.learn(is_positive, terms)
         if at < done.size { answers.clear() }  // The questions before a skipped event are skipped.
       }
       :question(terms) => {
         lines.push("?{features_text(terms)}\n")
-        answers.add("{plain.score(terms)}\n")
+        answers.add("{slow.score(terms)}\n")
       }
       :blank => lines.push(" \n")
     }
@@ -443,7 +534,7 @@ test "a resumed run agrees with a plain model, however its input arrives" (
   ending = if ends_badly { "? a\n" } else { "" }
   questions =
     rest.filter_map(step => if step is :question(terms) { some(copy terms) } else { none })
-  with_model(() => {
+  with_model_of(kind, () => {
     _ = output_of("train m", lines[..done.size].join(""))
     resumed = run_slowly(
       "train m --after 0 --snapshot-bytes 1",
@@ -454,12 +545,13 @@ test "a resumed run agrees with a plain model, however its input arrives" (
     expect resumed.stderr.starts_with("trainer: line {lines.size + 1}, field 2 ") == ends_badly
 
     power_loss()
-    expect (event_count(), output_of("weights m")) == (plain.count, plain.printed())
+    expect (event_count(), output_of("weights m")) == (slow.count, slow.printed())
+    expect output_of("status m").ends_with(slow.figures())
     expect run_slowly(
       "score m",
       questions.map(terms => "{features_text(terms)}\n").join(""),
       chunk_size,
-    ) == CommandResult { stdout: questions.map(terms => "{plain.score(terms)}\n").join("") }
+    ) == CommandResult { stdout: questions.map(terms => "{slow.score(terms)}\n").join("") }
   })
 }
 
