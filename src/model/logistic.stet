@@ -65,6 +65,7 @@ pub fn Model.new(settings: Settings) -> Model {
   claim result.bias == 0.0 and every weight in result.weights { weight == 0.0 }
   claim result.bias_sum == 0.0 and every sum in result.sums { sum == 0.0 }
   claim every scale in result.scales { scale == 0.0 }
+  claim identical(result.losses, Losses.new())
 
   Model {
     settings,
@@ -111,9 +112,12 @@ fn Model.plain_margin(self, features: [Feature]) -> F64 {
 
 // The probability that an event with these features is positive.
 pub fn Model.score(self, features: [Feature]) -> Probability {
-  claim if @settings.method is :plain(_) {
-    identical(result, 1.0 / (1.0 + (-margin_of(self, features)).exp()))
+  spec full_margin = match @settings.method {
+    :plain(_) => margin_of(self, features)
+    :adaptive => adaptive_margin_of(self, features, slots_in(features, @settings.slots))
   }
+
+  claim identical(result, 1.0 / (1.0 + (-full_margin).exp()))
 
   margin = match @settings.method {
     :plain(_) => @plain_margin(features)
@@ -169,6 +173,11 @@ fn Model.learn(edit self, event: Event) {
     }
   }
 
+  claim if @settings.method is :adaptive { is_adapted(self, old self, event.features, full_error) }
+
+  // An event is measured once, by the score that it had before it was learned.
+  claim losses.is_measured(@losses, old @losses, old @score(event.features), event.is_positive)
+
   // An event never disturbs what was learned about names in other slots.
   claim every slot, weight in @weights {
     identical(weight, old @weights[slot])
@@ -204,6 +213,7 @@ pub spec fn trained_on(model: Model, history: [Event]) -> Model {
 pub fn Model.learn_all(edit self, batch: [Event]) {
   claim identical(self, trained_on(old self, batch))
   claim @event_count == old @event_count + batch.size
+  claim @losses.count == old @losses.count + batch.size
   claim identical(@settings, old @settings)
 
   for at, event in batch {
