@@ -19,19 +19,20 @@ None.
 - A name is any bytes but white space and `=`, and its case matters. The values of a repeated name add up.
 - A value is always a number. `country=NZ` is a bad field, and a category is written as a name, as in
   `country:NZ=1`.
+- A value is read as the nearest 64-bit float, and that's what rule 7 doubles. Below about 2.2e-308,
+  doubling its digits may not double it: 3e-324 and 6e-324 are the same value.
 - The hash's key is fixed, so two models that learn the same events agree, and anyone can find names
   that share a slot.
 - The bias is kept apart from the table, so no name shares it.
 - A model's settings never change, and `init` never replaces a model.
-- `init --adaptive` refuses `--decay`, even with the default's value, and makes nothing.
+- `init --adaptive` refuses `--decay` even with its default value, and then makes nothing.
 - An adaptive model adds up a line's slots in the order that the line first names them. The order can
   change the last bits of a score.
 - A slot's values can add up to more than 1e20, and so can its scale.
-- Each event that's learned is measured once. Questions, bad lines and skipped events never are.
 - A model from before there were losses opens as plain, and learns with the same bits. Its figures
   start from its last snapshot, so `measured` can be less than `events`.
-- Builds from before there were losses refuse a model as damaged once this one has made it, or taken
-  a snapshot of it.
+- A build from before there were losses can't open a model that this one has made, or has taken a
+  snapshot of. It exits with 3.
 - Fields are counted from 1, and the label or the `?` is the first.
 - `train` skips a blank line. `score` answers it from the bias alone, so answers line up with lines.
 - Lines may end in CR LF, and a byte-order mark at the start of the input is dropped. Anywhere else,

@@ -3,7 +3,8 @@ pub module
 
 import siphash
 
-// A snapshot of the largest table is half a gigabyte, and is built in memory.
+// A snapshot of the largest table is built in memory. It's half a gigabyte, or three times that if
+// the model is adaptive.
 pub type SlotCount = Int where 1 <= it <= 1 << 26
 
 // The key is fixed so that every run and every model agree on a name's slot. Changing it would
