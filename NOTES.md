@@ -1,7 +1,13 @@
 # Notes
 
 ## Open questions
-None.
+- Should `--after` be able to say how many bad lines came before an input? It only counts events, so
+  `bad-lines` can be off when `--after` is the model's own count, and the input begins with bad lines:
+  - If the run before it learned no event, they're taken for the ones that it counted, as they would
+    be after a crash. So if it's really a new input, up to that many aren't counted. Leaving out
+    `--after` for a new input avoids that, unless the run is killed before it has opened the model.
+  - Otherwise they're taken as new. So if a feed is cut just after its last saved event, and not
+    given again from its start, the bad lines that had been counted after that event count twice.
 
 ## What must always hold
 1. After a crash, my weights, and everything else that `status` and `weights` print, are bit for bit
@@ -14,6 +20,9 @@ None.
    finite, and a score is between 0 and 1.
 7. Units don't matter to an adaptive model. If I double every value in a slot, in training and in
    scoring and within the limit, every score keeps its bits.
+8. A line that's left out teaches nothing. The weights, the losses and the scores are those that the
+   same input gives without that line.
+9. With `--skip-bad`, the answers line up with my questions, good or bad.
 
 ## Other rules
 - A name is any bytes but white space and `=`, and its case matters. The values of a repeated name add up.
@@ -33,13 +42,16 @@ None.
   start from its last snapshot, so `measured` can be less than `events`.
 - A build from before there were losses can't open a model that this one has made, or has taken a
   snapshot of. It exits with 3.
+- A build from before `--skip-bad` can't open a model that has counted a bad line. It exits with 3.
 - Fields are counted from 1, and the label or the `?` is the first.
 - `train` skips a blank line. `score` answers it from the bias alone, so answers line up with lines.
 - Lines may end in CR LF, and a byte-order mark at the start of the input is dropped. Anywhere else,
   as in files that were joined, it's part of its field, so `score` takes it as part of a name.
 - A file that grows is only read as far as it went when the command started.
-- A bad line stops `train`, with the events before it saved. It stops `score` too, once the lines
-  before it are answered.
+- Without `--skip-bad`, a bad line stops `train`, with the events before it saved. It stops `score`
+  too, once the lines before it are answered.
+- `none` is an answer like any other, so the events before it are saved first, and so is its count.
+- `?a=1` is a bad label and not a question, so it gets no answer. Nor does a last line with no newline.
 - `train` refuses a last line with no newline, since a feeder that's killed can leave `1 a=0.2` of
   `1 a=0.25 b=1`. `score` accepts it, as it saves nothing.
 - Questions share no sync. No event after a `?` is saved until that has been answered, so a resumed
@@ -48,8 +60,10 @@ None.
 - If the folder is moved or its files are replaced during `train`, the next save fails, and stops it.
 - `--after` only counts events. With the wrong file or count, or another `train` in between, it skips
   events that were never learned, and exits with 0.
-- `--after` skips the `?` lines among the events that it skips, and refuses a count that the model
-  hasn't reached.
+- `--after` skips the `?` lines among the events that it skips, good or bad, and refuses a count that
+  the model hasn't reached.
+- By rule 1, a resumed run doesn't count a bad line again. It passes over those among the events that
+  it skips, and those that were counted after the last saved event. Each still gets its message.
 - `status`, `score` and `weights` may see events that are written but not yet synced, which a power
   loss could still take away.
 - A log that has been cut short opens with the events before the cut, and no warning. If the cut is in
