@@ -10,7 +10,7 @@ import server/scenarios {
 
 const no_model = "trainer: there's no model in that folder, so make one with `trainer init`\n"
 
-const unmeasured = "measured 0\nloss none\nrecent-loss none\nbaseline-loss none\n"
+const unmeasured = "measured 0\nloss none\nrecent-loss none\nbaseline-loss none\nbad-lines 0\n"
 
 fn with_tool(scene: fn()) { scenarios.run(main, autostart: false, scene) }
 
@@ -489,7 +489,8 @@ fn SlowModel.figures(self) -> Text {
   share = F64(@outcomes.count(outcome => outcome.1)) / F64(@count)
   loss = mean_loss(@outcomes)
   baseline = mean_loss(@outcomes.map(outcome => (share, outcome.1)))
-  "method {@kind.name}\nmeasured {@count}\nloss {loss}\nrecent-loss {loss}\nbaseline-loss {baseline}\n"
+  "method {@kind.name}\nmeasured {@count}\nloss {loss}\nrecent-loss {loss}\n"
+    + "baseline-loss {baseline}\nbad-lines 0\n"
 }
 
 // Gives a command its input a few bytes at a time. It stops early if the command does.
@@ -677,6 +678,7 @@ test "status measures each event once, and no question, bad line or skipped even
       "loss 0.915009",
       "recent-loss 0.915009",
       "baseline-loss 0.693147",
+      "bad-lines 0",
     ]
   })
 }
@@ -697,7 +699,7 @@ test "an adaptive model learns from raw values" with scenarios {
       == "bias 0.18526564662803813\n0 -0.00018094933533946422 2\n1 -0.015861570199050268 400\n"
     expect output_of("status m")
       == "events 3\nslots 16\nrate 0.5\nmethod adaptive\n"
-        + "measured 3\nloss 0.818243\nrecent-loss 0.818243\nbaseline-loss 0.636514\n"
+        + "measured 3\nloss 0.818243\nrecent-loss 0.818243\nbaseline-loss 0.636514\nbad-lines 0\n"
   })
 }
 

@@ -12,7 +12,8 @@ import ./training
 
 fn loss_text(loss: F64?) -> Text { loss?.to_fixed(6) else "none" }
 
-fn status(model: Model) -> Text {
+fn status(loaded: store.Loaded) -> Text {
+  model = loaded.model
   method_lines = match model.settings.method {
     :plain(decay) => "decay {decay}\ncurrent-rate {model.rate()}\nmethod plain"
     :adaptive => "method adaptive"
@@ -27,6 +28,7 @@ fn status(model: Model) -> Text {
     loss {loss_text(model.losses.mean())}
     recent-loss {loss_text(model.losses.recent())}
     baseline-loss {loss_text(model.losses.baseline())}
+    bad-lines {loaded.tally.total}
 
     """
 }
@@ -70,10 +72,10 @@ fn dispatch(command: Command) {
     :init(folder, init) => store.create(folder.path(), init.settings())
     :train(folder, options) => train(folder.path(), options)
     :score(folder, options) => {
-      scoring.score(io.reader_or_stdin(options.file?.path()), store.load(folder.path()))
+      scoring.score(io.reader_or_stdin(options.file?.path()), store.load(folder.path()).model)
     }
     :status(folder) => io.write_stdout(status(store.load(folder.path())))
-    :weights(folder) => print_weights(store.load(folder.path()))
+    :weights(folder) => print_weights(store.load(folder.path()).model)
   }
 }
 

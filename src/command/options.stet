@@ -10,7 +10,7 @@ pub type Command =
   | init(model: cli.File, Init)    // make a model that has learned nothing
   | train(model: cli.File, Train)  // learn from `1 free=2 winner=1`, and score `? free=1`
   | score(model: cli.File, Score)  // print a probability for each line such as `free=1`
-  | status(model: cli.File)        // print the settings, the count of events and the losses
+  | status(model: cli.File)        // print the settings, the counts and the losses
   | weights(model: cli.File)       // print the bias, and each slot that has learned something
 
 pub Command is cli.Cli

@@ -86,13 +86,13 @@ fn handle_requests(edit store: Store, take requests: List<Request>, edit to_skip
       // While events are being skipped, the model is further on than the one that was asked.
       :score(features) => if to_skip == 0 {
         proof questions_stay(given, at + 1, skipped)
-        store.learn(replace(edit batch, []))
+        store.learn(replace(edit batch, []), store.tally)
         answer(store, features)
       }
     }
   }
 
-  store.learn(batch)
+  store.learn(batch, store.tally)
 }
 
 // Handles every line up to the first bad one.

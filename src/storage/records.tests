@@ -10,28 +10,32 @@ fn bits_of(model: Model) -> List<u64> { [model.bias.bits()] + model.weights.map(
 
 test "a snapshot and the later batches give the same bits as an unbroken run" (
   earlier: List<Event>,
-  batches: List<List<Event>>,
+  tally: Tally,
+  batches: List<(List<Event>, Tally)>,
 ) {
   var model = new_model()
   model.learn_all(earlier)
-  replayed = replay_is_exact(model, batches) else panic("a record was refused")
+  replay = replay_is_exact(model, tally, batches) else panic("a record was refused")
+  replayed = replay.model else panic("it has a snapshot")
 
-  for batch in batches { model.learn_all(batch) }
+  for (batch, _) in batches { model.learn_all(batch) }
+  expect replay.tally == (batches.last()?.1 else tally)
   expect replayed == model and bits_of(replayed) == bits_of(model)
 }
 
 test "a batch needs a snapshot before it" {
   var replay = Replay.new()
-  expect not replay.apply(batch_record([parse_labeled("1 a=1")]))
-  expect replay.model is none
+  expect not replay.apply(batch_record([parse_labeled("1 a=1")], Tally { total: each(0, 1) }))
+  expect replay.model is none and replay.tally == Tally {}
 }
 
 test "no part of a record is replayed by itself" {
-  record = batch_record([parse_labeled("1 a=1 b=2"), parse_labeled("0 c=3")])
+  tally = Tally { total: each(0, 1) }
+  record = batch_record([parse_labeled("1 a=1 b=2"), parse_labeled("0 c=3")], tally)
   var replay = Replay.new()
-  expect replay.apply(snapshot_record(new_model()))
+  expect replay.apply(snapshot_record(new_model(), Tally {}))
   expect not replay.apply(record[..each(0..record.size)])
-  expect replay.model == new_model()
+  expect replay.model == new_model() and replay.tally == Tally {}
 }
 
 // Saved models are made of such bytes, and a new build has to read them as the last one did.
@@ -39,9 +43,9 @@ test "records keep their layout" {
   batch = [parse_labeled("1 a=2 b=-1"), parse_labeled("0")]
   var model = new_model()
   model.learn_all(batch)
-  expect codec.hex(batch_record(batch))
+  expect codec.hex(batch_record(batch, Tally {}))
     == "c1f8c5a202d16d49dc01a202df3094914161e200000000000000404162e2000000000000f0bf0060"
-  expect codec.hex(snapshot_record(model))
+  expect codec.hex(snapshot_record(model, Tally {}))
     == "c12ea1880e13981c27418e68c782e79b82c4e4e9840000e432755cd8f402e2000000000000e03fc1"
       + "d9ec0a0802f1080000000000000000000000000000d0bf000000000000e03f000000000000000000"
       + "00000000000000000000000000000000000000000000000000000000000000e20000000000000000"
@@ -50,7 +54,7 @@ test "records keep their layout" {
 
   var adaptive = Model.new(Settings { slots: 1, rate: 0.5, method: :adaptive })
   adaptive.learn_all(batch[..1])
-  expect codec.hex(snapshot_record(adaptive))
+  expect codec.hex(snapshot_record(adaptive, Tally {}))
     == "c12ea1880e13981c27418e68c782e79b82c4e4e9840000e432755cd8f402e2000000000000e03fc0"
       + "8c3f0101f101d9edbfc5259fcc3fe2000000000000d03ff101000000000000f03ff1010000000000"
       + "00d03fe2d9edbfc5259fcc3f847714822e2d9645e401e2ef39fafe422ee63fe2ef39fafe422ee63f"
@@ -66,7 +70,7 @@ const first_snapshot_hex =
 test "a snapshot in the first layout goes on learning with the same bits" (later: List<Event>) {
   var replay = Replay.new(), unbroken = new_model()
   expect replay.apply(codec.from_hex(first_snapshot_hex) else panic("it's hex"))
-  expect replay.apply(batch_record(later))
+  expect replay.apply(batch_record(later, Tally {}))
   unbroken.learn_all([parse_labeled("1 a=2 b=-1"), parse_labeled("0")] + later)
 
   model = replay.model else panic("it has a snapshot")

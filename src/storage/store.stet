@@ -4,10 +4,11 @@ pub module
 import backoff
 import error
 import io
+import model/bad_lines { Tally }
 import model/events { Event }
 import model/logistic { Model, Settings, trained_on }
 import server/wal
-import ./records { Record, Replay, replayed }
+import ./records { Record, Replay, last_tally, replayed }
 
 const log_name = "model"
 const log_files: List<Text> = ["{log_name}.0", "{log_name}.1"]
@@ -71,7 +72,7 @@ fn open_log(folder: Path) -> (wal.BlockingLog, Replay) {
 // Makes a model that has learned nothing. It never replaces one.
 pub fn create(folder: Path, settings: Settings) fails Failure {
   claim before wal.BlockingLog.append(_, record) {
-    record == records.snapshot_record(Model.new(settings))
+    record == records.snapshot_record(Model.new(settings), Tally {})
       and any open_log returned (_, found) { found.model is none }
   }
 
@@ -84,7 +85,9 @@ pub fn create(folder: Path, settings: Settings) fails Failure {
 
   var (log, replay) = open_log(folder)
   if replay.model is not none { fail Failure.exists }
-  log.append(records.snapshot_record(Model.new(settings))) catch e { fail saving_failure(e) }
+  log.append(records.snapshot_record(Model.new(settings), Tally {})) catch e {
+    fail saving_failure(e)
+  }
 }
 
 fn read_log(folder: Path) -> Replay {
@@ -100,12 +103,16 @@ fn read_log(folder: Path) -> Replay {
   replay
 }
 
+pub data Loaded { model: Model, tally: Tally }
+
 // Replays the log without changing it or holding up a trainer. If that takes a snapshot meanwhile,
 // the read has to start again.
-pub fn load(folder: Path) -> Model fails Failure {
+pub fn load(folder: Path) -> Loaded fails Failure {
   claim never uses files except [files.read]
   claim if succeeds {
-    last read_log returned found and identical(some(result), replayed(found.log))
+    last read_log returned found
+      and identical(some(result.model), replayed(found.log))
+      and result.tally == last_tally(found.log)
   }
 
   check_no_file_is_lost(folder)
@@ -119,23 +126,27 @@ pub fn load(folder: Path) -> Model fails Failure {
     fail if e.cause is :missing { Failure.no_model } else { opening_failure(e) }
   }
 
-  replay.model else fail Failure.no_model
+  model = replay.model else fail Failure.no_model
+  Loaded { model, tally: replay.tally }
 }
 
 // A model that's open for training. While it is, no other process can train that model.
 pub unique type Store {
   log: wal.BlockingLog,
   pub readonly model: Model,
+  pub readonly tally: Tally,
   saved: ProofOnly<List<Record>>,  // the records that were replayed, and then those appended
 }
   // The model is never ahead of the log, or behind it.
-  claim identical(some(@model), replayed(@saved))
+  claim identical(some(@model), replayed(@saved)) and @tally == last_tally(@saved)
 
 // A snapshot is due when the log has grown by `snapshot_bytes`, or by the size of the last snapshot
 // if that's more.
 pub fn open(folder: Path, snapshot_bytes: Int) -> Store fails Failure {
   claim if succeeds {
-    any open_log returned (_, found) { identical(some(result.model), replayed(found.log)) }
+    any open_log returned (_, found) {
+      identical(some(result.model), replayed(found.log)) and result.tally == last_tally(found.log)
+    }
   }
 
   claim if succeeds { last wal.BlockingLog.repair returned true }
@@ -150,40 +161,47 @@ pub fn open(folder: Path, snapshot_bytes: Int) -> Store fails Failure {
   // Otherwise we could report events as learned that a power failure would still take away.
   if not log.repair() { fail Failure.disk("the disk has no room to recover the log") }
   log.set_checkpoint_size(snapshot_bytes)
-  Store { log, model, saved: proof_only(replay.log) }
+  Store { log, model, tally: replay.tally, saved: proof_only(replay.log) }
 }
 
 // Claims can't name the calls of `put`, so they name this.
 fn put_record(put: fn([u8]), record: [u8]) { put(record) }
 
-// Saves the events and then learns them. They're one record, so they cost one sync, and a crash
-// keeps all of them or none.
-pub fn Store.learn(edit self, batch: [Event]) fails Failure {
-  claim if succeeds { identical(@model, trained_on(old @model, batch)) }
-  claim if fails { identical(@model, old @model) }
+// Saves the events, with the tally that follows them, and then learns them. They're one record, so
+// they cost one sync, and a crash keeps all of them or none.
+pub fn Store.learn(edit self, batch: [Event], tally: Tally) fails Failure {
+  claim if succeeds {
+    identical(@model, trained_on(old @model, batch)) and @tally == tally
+  }
 
-  // What's learned is logged, and just once.
-  claim if succeeds and batch.size > 0 { wal.BlockingLog.append returned _ }
-  claim before wal.BlockingLog.append(_, record) { record == records.batch_record(batch) }
+  claim if fails { identical(@model, old @model) and @tally == old @tally }
+
+  // What's learned or counted is logged, and just once.
+  claim if succeeds and (batch.size > 0 or tally != old @tally) {
+    wal.BlockingLog.append returned _
+  }
+
+  claim before wal.BlockingLog.append(_, record) { record == records.batch_record(batch, tally) }
   claim wal.BlockingLog.append.calls.size <= 1
 
   // A snapshot takes the place of the whole log, so it has to have this batch too.
   claim before put_record(_, record) {
     wal.BlockingLog.append returned _
-      and record == records.snapshot_record(trained_on(old @model, batch))
+      and record == records.snapshot_record(trained_on(old @model, batch), tally)
   }
 
   // Only the disk can refuse a batch. The model is open and ours, so it's never missing or busy.
   claim if fails { wal.BlockingLog.append failed _ }
   claim if fails failure { failure is :disk(_) }
 
-  if batch.is_empty() { return }
-  @log.append(records.batch_record(batch)) catch e { fail saving_failure(e) }
-  @saved = proof_only(@saved + [:batch(batch)])
+  if batch.is_empty() and tally == @tally { return }
+  @log.append(records.batch_record(batch, tally)) catch e { fail saving_failure(e) }
+  @saved = proof_only(@saved + [:tallied_batch(batch, tally)])
+  @tally = tally
   @model.learn_all(batch)
   @log.checkpoint_if_due(put => {
     claim put_record.calls.size == 1
 
-    put_record(put, records.snapshot_record(@model))
+    put_record(put, records.snapshot_record(@model, @tally))
   })
 }

@@ -8,15 +8,21 @@ const settings = Settings { slots: 8, rate: 0.5, method: :plain(10) }
 
 fn log_bytes() -> Int { Fs.files.values().sum(file => file.size) }
 
-test "the files always replay to the model that's in memory" (batches: List<List<Event>>) {
+test "the files always replay to the model and the tally that are in memory" (
+  batches: List<(List<Event>, Tally?)>,
+) {
   chosen = each(settings, Settings { ..settings, method: :adaptive })
   create("m", chosen)
   var store = open("m", snapshot_bytes: each(1, 1 << 20)), expected = Model.new(chosen)
-  for batch in batches {
-    store.learn(batch)
+  for (batch, changed) in batches {
+    tally = changed else store.tally
+    store.learn(batch, tally)
     expected.learn_all(batch)
-    expect store.model == expected
-    expect records.snapshot_record(load("m")) == records.snapshot_record(expected)
+    expect store.model == expected and store.tally == tally
+
+    loaded = load("m")
+    expect loaded.tally == tally
+    expect records.snapshot_record(loaded.model, tally) == records.snapshot_record(expected, tally)
   }
 }
 
@@ -24,9 +30,9 @@ test "snapshots keep the log from growing" {
   create("m", settings)
   var store = open("m", snapshot_bytes: 1000)
   long_event = parse_labeled("1 {"a".repeat(5000)}=1")
-  for _ in 0..200 { store.learn([long_event]) }
+  for _ in 0..200 { store.learn([long_event], Tally {}) }
   expect log_bytes() < 200_000
-  expect load("m").event_count == 200
+  expect load("m").model.event_count == 200
 }
 
 test "opening a model that isn't there creates nothing" {
@@ -69,7 +75,7 @@ fn expect_log_gives(log: [u8], expected: Model?) {
   Fs.write_file("m/model.0", "\n{"-".repeat(62)}\n")
   Fs.write_file("m/model.1", log)
   if expected is some(model) {
-    expect is_sample(load("m"), model)
+    expect is_sample(load("m").model, model) and load("m").tally == Tally {}
     expect is_sample(open("m", snapshot_bytes: 1000).model, model)
   } else {
     expect load("m") fails :disk(_)
