@@ -2,10 +2,10 @@
 pub module
 
 import io
-import system
 import model/logistic { Model }
 import storage/store
 import ./input { BadLine }
+import ./messages
 import ./options { Command, Train }
 import ./scoring
 import ./training
@@ -50,8 +50,8 @@ fn print_weights(model: Model) {
 
 fn train(folder: Path, options: Train) {
   // Without --after, nothing is skipped.
-  claim before training.train(_, opened, after) {
-    after == (options.after else opened.model.event_count)
+  claim before training.train(_, opened, after, skips_bad) {
+    after == (options.after else opened.model.event_count) and skips_bad == options.skip_bad
   }
 
   claim if succeeds { training.train returned _ }
@@ -59,7 +59,7 @@ fn train(folder: Path, options: Train) {
   reader = io.reader_or_stdin(options.file?.path())
   var opened = store.open(folder, options.snapshot_bytes)
   known = opened.model.event_count
-  _ = training.train(reader, edit opened, options.after else known)
+  _ = training.train(reader, edit opened, options.after else known, options.skip_bad)
 
   total = opened.model.event_count
   io.print_error(
@@ -79,16 +79,6 @@ fn dispatch(command: Command) {
   }
 }
 
-fn describe_line(line: BadLine) -> Text {
-  match line.reason {
-    :field(field) => {
-      shown = field.text.utf8_lossy()
-      "line {line.number}, field {field.number} \"{shown}\": {field.problem.message}"
-    }
-    :no_newline => "line {line.number} has no newline, so it may have been cut short"
-  }
-}
-
 fn describe_failure(failure: store.Failure) -> Text {
   match failure {
     :no_model => "there's no model in that folder, so make one with `trainer init`"
@@ -103,13 +93,14 @@ fn describe_failure(failure: store.Failure) -> Text {
 }
 
 fn report(exit_code: u8, message: Str) -> u8 {
-  io.report(exit_code, "trainer: {system.unquoted_line(message)}")
+  messages.print(message)
+  exit_code
 }
 
 pub fn run(command: Command) -> u8 {
   dispatch(command) catch e {
     return match e {
-      BadLine(line) => report(1, describe_line(line))
+      BadLine(line) => report(1, line.message())
       training.Gap(gap) => report(2, "--after is {gap.after}, but the model is only at {gap.known}")
       io.Error(failure) => report(2, failure.text())
       store.Failure(failure) => report(3, describe_failure(failure))

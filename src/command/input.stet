@@ -9,6 +9,16 @@ pub data Line { number: Int, text: List<u8>, has_newline: Bool }
 pub type Reason = field(BadField) | no_newline
 pub data BadLine { number: Int, reason: Reason }
 
+pub fn BadLine.message(self) -> Text {
+  match @reason {
+    :field(field) => {
+      shown = field.text.utf8_lossy()
+      "line {@number}, field {field.number} \"{shown}\": {field.problem.message}"
+    }
+    :no_newline => "line {@number} has no newline, so it may have been cut short"
+  }
+}
+
 const byte_order_mark: [u8] = [0xef, 0xbb, 0xbf]
 
 spec fn without_mark(input: [u8]) -> [u8] {

@@ -35,6 +35,7 @@ pub type ByteCount = Int where it >= 1
 pub data Train {
   file: cli.File?,  // or else standard input
   after: EventCount?,  // the input follows event N, so skip what's been learned of it
+  skip_bad: Bool,  // leave out each bad line and count it, and answer a bad question with `none`
   snapshot_bytes: ByteCount = 4_194_304,  // let the log grow by at least N bytes between snapshots
 }
 

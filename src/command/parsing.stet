@@ -7,9 +7,23 @@ pub spec fn is_good(line: Line) -> Bool {
   fields.size == 0 or (line.has_newline and events.is_request(fields))
 }
 
-pub spec fn are_requests_of(requests: [Request], lines: [Line]) -> Bool {
+// Whether training goes on past this line.
+pub spec fn is_passable(line: Line, skips_bad: Bool) -> Bool {
+  is_good(line) or (skips_bad and line.has_newline)
+}
+
+spec fn is_request_of(request: Request, line: Line) -> Bool {
+  fields = line.text.words().list()
+  if is_good(line) { return events.spells_request(fields, request) }
+  request is :left_out(number, field, is_question)
+    and number == line.number
+    and events.is_first_bad_field(fields, field)
+    and is_question == (fields[0] == ['?'])
+}
+
+pub spec fn are_requests_of(requests: [Request], lines: [Line], skips_bad: Bool) -> Bool {
   requests.size == lines.size and every i, line in lines {
-    is_good(line) and events.spells_request(line.text.words().list(), requests[i])
+    is_passable(line, skips_bad) and is_request_of(requests[i], line)
   }
 }
 
@@ -20,9 +34,9 @@ pub spec fn is_fault_of(line: Line, bad: BadLine) -> Bool {
   }
 }
 
-fn request_in(line: Line) -> Request fails BadLine {
-  claim succeeds == is_good(line)
-  claim if succeeds { events.spells_request(line.text.words().list(), result) }
+fn request_in(line: Line, skips_bad: Bool) -> Request fails BadLine {
+  claim succeeds == is_passable(line, skips_bad)
+  claim if succeeds { is_request_of(result, line) }
   claim if fails bad { is_fault_of(line, bad) }
 
   // A feeder that's killed can stop in the middle of a line, and what's left may well parse.
@@ -31,26 +45,27 @@ fn request_in(line: Line) -> Request fails BadLine {
   }
 
   events.parse_request(line.text) catch field {
-    fail BadLine { number: line.number, reason: :field(field) }
+    if not skips_bad { fail BadLine { number: line.number, reason: :field(field) } }
+    :left_out(line.number, field, line.text.words().first() is some(head) and head == "?")
   }
 }
 
-// The requests up to the first bad line, and what's wrong with that.
+// The requests up to the first line that stops training, and what's wrong with that.
 pub data Parsed { requests: List<Request>, bad: BadLine? }
 
-pub fn parse_lines(lines: [Line]) -> Parsed {
-  claim are_requests_of(result.requests, lines[..result.requests.size])
+pub fn parse_lines(lines: [Line], skips_bad: Bool) -> Parsed {
+  claim are_requests_of(result.requests, lines[..result.requests.size], skips_bad)
   claim if result.bad is some(bad) {
     result.requests.size < lines.size
       and is_fault_of(lines[result.requests.size], bad)
-      and not is_good(lines[result.requests.size])
+      and not is_passable(lines[result.requests.size], skips_bad)
   } else {
     result.requests.size == lines.size
   }
 
   var requests = List<Request>()
   for line in lines {
-    request = request_in(line) catch bad { return Parsed { requests, bad } }
+    request = request_in(line, skips_bad) catch bad { return Parsed { requests, bad } }
     requests.push(request)
   }
 

@@ -7,8 +7,9 @@ import model/events { Event, Feature, Request }
 import model/logistic { Model, trained_on }
 import storage/store { Store }
 import ./input { BadLine, Line, LineReader, are_lines_of }
+import ./messages
 import ./options { EventCount }
-import ./parsing { Parsed, are_requests_of, is_fault_of, is_good, parse_lines }
+import ./parsing { Parsed, are_requests_of, is_fault_of, is_passable, parse_lines }
 
 // The input follows events that the model doesn't have.
 pub data Gap { known: Int, after: Int }
@@ -25,14 +26,14 @@ spec fn model_after(start: Model, requests: [Request], skipped: Int) -> Model {
   trained_on(start, given[skipped.clamp(0, given.size)..])
 }
 
-// The positions of the questions that come after the first `skipped` events.
+// The positions of the questions, good or bad, that come after the first `skipped` events.
 spec fn questions_in(requests: [Request], skipped: Int) -> [Int] {
   claim every at in result { 0 <= at < requests.size }
 
   last = requests.last() else return []
   at = requests.size - 1
   earlier = questions_in(requests[..at], skipped)
-  if last is :score(_) and events_in(requests[..at]).size >= skipped {
+  if last is :score(_) | :left_out(_, _, true) and events_in(requests[..at]).size >= skipped {
     earlier + [at]
   } else {
     earlier
@@ -40,13 +41,21 @@ spec fn questions_in(requests: [Request], skipped: Int) -> [Int] {
 }
 
 // It takes the store, whose model only has events once they're saved, and not just any model.
-fn answer(store: Store, features: [Feature]) {
-  claim if succeeds { io.printed() == "{store.model.score(features)}\n".bytes }
+// A bad question has no features.
+fn answer(store: Store, features: [Feature]?) {
+  claim if succeeds {
+    if features is some(asked) {
+      io.printed() == "{store.model.score(asked)}\n".bytes
+    } else {
+      io.printed() == "none\n".bytes
+    }
+  }
 
-  io.write_stdout("{store.model.score(features)}\n")
+  io.write_stdout(if features is some(asked) { "{store.model.score(asked)}\n" } else { "none\n" })
 }
 
-// Learns the events and answers the questions, once `to_skip` events have been passed over.
+// Learns the events, answers the questions and counts the bad lines, once `to_skip` events have
+// been passed over.
 fn handle_requests(edit store: Store, take requests: List<Request>, edit to_skip: EventCount) {
   spec given = old requests
   spec start = old store.model
@@ -66,14 +75,17 @@ fn handle_requests(edit store: Store, take requests: List<Request>, edit to_skip
   // Each question is answered in its turn, when just the events before it have been saved.
   claim before answer(current, features) {
     questions.get(answer.calls.size) is some(at)
-      and given[at] is :score(asked)
-      and identical(features, asked)
+      and (if given[at] is :score(asked) {
+        identical(features, some(asked))
+      } else {
+        features is none
+      })
       and identical(current.model, model_after(start, given[..at], skipped))
   }
 
   claim if succeeds { answer.calls.size == questions.size }
 
-  var batch = List<Event>()
+  var batch = List<Event>(), tally = copy store.tally
   for at, request in take requests {
     invariant to_skip == max(skipped - events_in(given[..at]).size, 0)
     invariant identical(trained_on(store.model, batch), model_after(start, given[..at], skipped))
@@ -86,24 +98,35 @@ fn handle_requests(edit store: Store, take requests: List<Request>, edit to_skip
       // While events are being skipped, the model is further on than the one that was asked.
       :score(features) => if to_skip == 0 {
         proof questions_stay(given, at + 1, skipped)
-        store.learn(replace(edit batch, []), store.tally)
+        store.learn(replace(edit batch, []), tally)
         answer(store, features)
+      }
+      :left_out(number, field, is_question) => {
+        messages.print(BadLine { number, reason: :field(field) }.message())
+        if to_skip > 0 { continue }
+        tally.total += 1
+        if is_question {
+          proof questions_stay(given, at + 1, skipped)
+          store.learn(replace(edit batch, []), tally)
+          answer(store, none)
+        }
       }
     }
   }
 
-  store.learn(batch, store.tally)
+  store.learn(batch, tally)
 }
 
-// Handles every line up to the first bad one.
+// Handles every line up to the first that stops training.
 fn handle_lines(
   edit store: Store,
   lines: [Line],
+  skips_bad: Bool,
   edit to_skip: EventCount,
 ) -> ProofOnly<List<Request>> {
   claim succeeds or fails BadLine or handle_requests failed _
   claim if succeeds {
-    are_requests_of(result, lines)
+    are_requests_of(result, lines, skips_bad)
       and identical(store.model, model_after(old store.model, result, old to_skip))
       and to_skip == max(old to_skip - events_in(result).size, 0)
   }
@@ -115,12 +138,12 @@ fn handle_lines(
     identical(current.model, old store.model)
       and skipped == old to_skip
       and given.size <= lines.size
-      and are_requests_of(given, lines[..given.size])
-      and (given.size == lines.size or not is_good(lines[given.size]))
+      and are_requests_of(given, lines[..given.size], skips_bad)
+      and (given.size == lines.size or not is_passable(lines[given.size], skips_bad))
   }
 
   claim if fails BadLine(_) {
-    any parse_lines(given) returned parsed {
+    any parse_lines(given, _) returned parsed {
       identical(given, lines)
         and identical(store.model, model_after(old store.model, parsed.requests, old to_skip))
     }
@@ -129,12 +152,12 @@ fn handle_lines(
   claim if fails BadLine(bad) {
     any at, line in lines {
       is_fault_of(line, bad)
-        and not is_good(line)
-        and every earlier in lines[..at] { is_good(earlier) }
+        and not is_passable(line, skips_bad)
+        and every earlier in lines[..at] { is_passable(earlier, skips_bad) }
     }
   }
 
-  Parsed { requests, bad } = parse_lines(lines)
+  Parsed { requests, bad } = parse_lines(lines, skips_bad)
   spec handled = requests
   handle_requests(edit store, requests, edit to_skip)
   if bad is some(line) { fail line }
@@ -144,7 +167,7 @@ fn handle_lines(
 // Whether `model` and `to_skip` are as the last group left them, or else as the run began.
 spec fn is_as_left(model: Model, to_skip: Int, start: Model, after: Int) -> Bool {
   if handle_lines called {
-    last handle_lines(latest, _, left) returned _
+    last handle_lines(latest, _, _, left) returned _
       and identical(model, latest.model)
       and to_skip == left
   } else {
@@ -161,6 +184,7 @@ pub fn train(
   take reader: io.Reader,
   edit store: Store,
   after: EventCount,
+  skips_bad: Bool,
 ) -> ProofOnly<Transcript> {
   proved require reader.position() == 0, reader.end == system.no_limit
   spec name = (old reader).name
@@ -171,7 +195,7 @@ pub fn train(
   claim succeeds or fails Gap or handle_lines failed _ or LineReader.next_group failed _
   claim if fails Gap(_) { identical(store.model, start) }
   claim if succeeds {
-    are_requests_of(result.requests, result.lines)
+    are_requests_of(result.requests, result.lines, skips_bad)
       and identical(store.model, model_after(start, result.requests, start.event_count - after))
   }
 
@@ -181,8 +205,9 @@ pub fn train(
 
   // Each group of lines is handled once, before the next is read, from where the last one left off.
   claim if succeeds { handle_lines.calls.size == LineReader.next_group.calls.size }
-  claim before handle_lines(current, lines, to_skip) {
+  claim before handle_lines(current, lines, is_skipping, to_skip) {
     handle_lines.calls.size + 1 == LineReader.next_group.calls.size
+      and is_skipping == skips_bad
       and (last LineReader.next_group returned group and lines == group)
       and is_as_left(current.model, to_skip, start, after)
   }
@@ -200,11 +225,11 @@ pub fn train(
 
     invariant handle_lines.calls.size == LineReader.next_group.calls.size
     invariant is_as_left(store.model, to_skip, start, after)
-    invariant are_requests_of(requests, source.lines)
+    invariant are_requests_of(requests, source.lines, skips_bad)
     invariant identical(store.model, model_after(start, requests, known - after))
     invariant to_skip == max(known - after - events_in(requests).size, 0)
 
-    handled = handle_lines(edit store, source.next_group(), edit to_skip)
+    handled = handle_lines(edit store, source.next_group(), skips_bad, edit to_skip)
     proof groups_add_up(start, requests, handled, known - after)
     spec requests += handled
   }

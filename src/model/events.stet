@@ -8,7 +8,11 @@ pub data Feature { name: List<u8>, value: Value }
 pub data Event { is_positive: Bool, features: List<Feature> }
 
 // What a line asks of a trainer. A question has `?` in place of a label.
-pub type Request = learn(Event) | score(List<Feature>) | blank
+pub type Request =
+  | learn(Event)
+  | score(List<Feature>)
+  | blank
+  | left_out(line_number: Int, field: BadField, is_question: Bool)  // a bad line that's passed over
 
 pub table Problem | message: Str {
   bad_label       | "the label must be 0 or 1"
@@ -144,6 +148,7 @@ pub spec fn spells_request(fields: [[u8]], request: Request) -> Bool {
         and fields[0] == (if event.is_positive { ['1'] } else { ['0'] })
         and spell_all(fields, 1, event.features)
     }
+    :left_out(_, _, _) => false
   }
 }
 
