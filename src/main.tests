@@ -824,3 +824,75 @@ test "whatever fails, none means that the lines up to it are saved" with scenari
 test "score has no --skip-bad" with scenarios {
   with_model(() => { expect run_command("score m --skip-bad").exit_code == 2 })
 }
+
+const dirty_lines: List<Text> = [
+  "x\n", "? x\n", "1 a=1\n", "x\n", "0 b=1\n", "? x\n", "\n", "x\n", "1 c=1\n", "x\n", "x\n",
+]
+
+test "wherever a run stopped, resuming it counts each bad line once" with scenarios {
+  (earlier, events, bad) = each(("", 0, 0), ("1\nx\nx\n", 1, 2), ("x\nx\nx\n", 0, 3))
+  stop = each(0..=dirty_lines.size)
+  with_model(() => {
+    _ = output_of("train m --skip-bad", earlier)
+    _ = output_of("train m --skip-bad", dirty_lines[..stop].join(""))
+    for _ in 0..2 {
+      _ = output_of("train m --skip-bad --after {events}", dirty_lines.join(""))
+      expect (event_count(), bad_line_count()) == (events + 3, bad + 7)
+    }
+  })
+}
+
+test "an input's first bad lines aren't taken for the last ones of the input before"
+    with scenarios {
+  with_model(() => {
+    _ = output_of("train m --skip-bad", "1\nx\nx\n")
+    for _ in 0..2 {
+      _ = output_of("train m --skip-bad --after 1", "x\n")
+      expect bad_line_count() == 3
+    }
+
+    _ = output_of("train m --skip-bad --after 0", "1\nx\nx\nx\n")
+    expect bad_line_count() == 3
+    _ = output_of("train m --skip-bad", "x\n")
+    expect bad_line_count() == 4
+  })
+}
+
+test "a run that's killed before its first line is resumed as a new input" with scenarios {
+  with_model(() => {
+    _ = output_of("train m --skip-bad", "x\n")
+    _trainer = start_command("train m --skip-bad")
+    wait(1s)
+    power_loss()
+    _ = output_of("train m --skip-bad --after 0", "y\n")
+    expect bad_line_count() == 2
+  })
+}
+
+test "a run that a bad line stopped can be finished with --skip-bad" with scenarios {
+  input = "1 a=1\n? a\n0 b=1\nx\n"
+  with_model(() => {
+    expect run_command("train m", input: input).exit_code == 1
+    expect output_of("train m --skip-bad --after 0", input) == "none\n"
+    expect (event_count(), bad_line_count()) == (2, 2)
+
+    // Without the option, a bad line stops a run even among the events that it skips.
+    expect run_command("train m --after 0", input: input).exit_code == 1
+    expect bad_line_count() == 2
+  })
+}
+
+test "--after skips the bad questions among the events that it skips" with scenarios {
+  input = "? a\n1 a=2 b=-1\n? b\n? b=1\n"
+  with_model(() => {
+    expect output_of("train m --skip-bad", input) == "none\nnone\n0.5\n"
+    expect run_command("train m --skip-bad --after 0", input: input) == CommandResult {
+      stdout: "none\n0.5\n",
+      stderr: "trainer: line 1, field 2 \"a\": a feature must be name=value\n"
+        + "trainer: line 3, field 2 \"b\": a feature must be name=value\n"
+        + "learned 0 events, 1 in all\n",
+    }
+
+    expect bad_line_count() == 2
+  })
+}

@@ -49,9 +49,8 @@ fn print_weights(model: Model) {
 }
 
 fn train(folder: Path, options: Train) {
-  // Without --after, nothing is skipped.
-  claim before training.train(_, opened, after, skips_bad) {
-    after == (options.after else opened.model.event_count) and skips_bad == options.skip_bad
+  claim before training.train(_, _, after, skips_bad) {
+    after == options.after and skips_bad == options.skip_bad
   }
 
   claim if succeeds { training.train returned _ }
@@ -59,7 +58,7 @@ fn train(folder: Path, options: Train) {
   reader = io.reader_or_stdin(options.file?.path())
   var opened = store.open(folder, options.snapshot_bytes)
   known = opened.model.event_count
-  _ = training.train(reader, edit opened, options.after else known, options.skip_bad)
+  _ = training.train(reader, edit opened, options.after, options.skip_bad)
 
   total = opened.model.event_count
   io.print_error(

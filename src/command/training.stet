@@ -3,6 +3,7 @@ part proofs/training
 
 import io
 import system
+import model/bad_lines { Counter }
 import model/events { Event, Feature, Request }
 import model/logistic { Model, trained_on }
 import storage/store { Store }
@@ -56,7 +57,12 @@ fn answer(store: Store, features: [Feature]?) {
 
 // Learns the events, answers the questions and counts the bad lines, once `to_skip` events have
 // been passed over.
-fn handle_requests(edit store: Store, take requests: List<Request>, edit to_skip: EventCount) {
+fn handle_requests(
+  edit store: Store,
+  take requests: List<Request>,
+  edit to_skip: EventCount,
+  edit counter: Counter,
+) {
   spec given = old requests
   spec start = old store.model
   spec skipped = old to_skip
@@ -85,7 +91,7 @@ fn handle_requests(edit store: Store, take requests: List<Request>, edit to_skip
 
   claim if succeeds { answer.calls.size == questions.size }
 
-  var batch = List<Event>(), tally = copy store.tally
+  var batch = List<Event>()
   for at, request in take requests {
     invariant to_skip == max(skipped - events_in(given[..at]).size, 0)
     invariant identical(trained_on(store.model, batch), model_after(start, given[..at], skipped))
@@ -93,28 +99,33 @@ fn handle_requests(edit store: Store, take requests: List<Request>, edit to_skip
 
     match take request {
       :blank => {}
-      :learn(event) => if to_skip > 0 { to_skip -= 1 } else { batch.push(event) }
+      :learn(event) => if to_skip > 0 {
+        to_skip -= 1
+      } else {
+        batch.push(event)
+        counter.pass_event()
+      }
 
       // While events are being skipped, the model is further on than the one that was asked.
       :score(features) => if to_skip == 0 {
         proof questions_stay(given, at + 1, skipped)
-        store.learn(replace(edit batch, []), tally)
+        store.learn(replace(edit batch, []), counter.tally)
         answer(store, features)
       }
       :left_out(number, field, is_question) => {
         messages.print(BadLine { number, reason: :field(field) }.message())
         if to_skip > 0 { continue }
-        tally.total += 1
+        counter.pass_bad_line()
         if is_question {
           proof questions_stay(given, at + 1, skipped)
-          store.learn(replace(edit batch, []), tally)
+          store.learn(replace(edit batch, []), counter.tally)
           answer(store, none)
         }
       }
     }
   }
 
-  store.learn(batch, tally)
+  store.learn(batch, counter.tally)
 }
 
 // Handles every line up to the first that stops training.
@@ -123,6 +134,7 @@ fn handle_lines(
   lines: [Line],
   skips_bad: Bool,
   edit to_skip: EventCount,
+  edit counter: Counter,
 ) -> ProofOnly<List<Request>> {
   claim succeeds or fails BadLine or handle_requests failed _
   claim if succeeds {
@@ -134,7 +146,7 @@ fn handle_lines(
   // All of those lines are handled, just once, even if they're only questions and change no weight.
   claim never uses Stdout except [handle_requests]
   claim handle_requests.calls.size == 1
-  claim before handle_requests(current, given, skipped) {
+  claim before handle_requests(current, given, skipped, _) {
     identical(current.model, old store.model)
       and skipped == old to_skip
       and given.size <= lines.size
@@ -159,7 +171,7 @@ fn handle_lines(
 
   Parsed { requests, bad } = parse_lines(lines, skips_bad)
   spec handled = requests
-  handle_requests(edit store, requests, edit to_skip)
+  handle_requests(edit store, requests, edit to_skip, edit counter)
   if bad is some(line) { fail line }
   proof_only(handled)
 }
@@ -167,7 +179,7 @@ fn handle_lines(
 // Whether `model` and `to_skip` are as the last group left them, or else as the run began.
 spec fn is_as_left(model: Model, to_skip: Int, start: Model, after: Int) -> Bool {
   if handle_lines called {
-    last handle_lines(latest, _, _, left) returned _
+    last handle_lines(latest, _, _, left, _) returned _
       and identical(model, latest.model)
       and to_skip == left
   } else {
@@ -178,21 +190,27 @@ spec fn is_as_left(model: Model, to_skip: Int, start: Model, after: Int) -> Bool
 // What a whole input asked for.
 pub spec data Transcript { lines: List<Line>, requests: List<Request> }
 
-// The input follows the model's first `after` events. Whatever the model has learned beyond those
-// is taken to be the start of this input, from a run that was interrupted.
+// The input follows the model's first `resume_after` events. Whatever has been learned beyond those
+// is taken to be the start of this input, from a run that was interrupted. Without `resume_after`,
+// all of the input is new.
 pub fn train(
   take reader: io.Reader,
   edit store: Store,
-  after: EventCount,
+  resume_after: EventCount?,
   skips_bad: Bool,
 ) -> ProofOnly<Transcript> {
   proved require reader.position() == 0, reader.end == system.no_limit
   spec name = (old reader).name
   spec start = old store.model
+  spec after = resume_after else start.event_count
   claim never uses Stdout except [answer]
   claim never uses Stdout except [handle_lines]
   claim (fails Gap) == (after > start.event_count)
-  claim succeeds or fails Gap or handle_lines failed _ or LineReader.next_group failed _
+  claim succeeds
+    or fails Gap
+    or Store.learn failed _
+    or handle_lines failed _
+    or LineReader.next_group failed _
   claim if fails Gap(_) { identical(store.model, start) }
   claim if succeeds {
     are_requests_of(result.requests, result.lines, skips_bad)
@@ -205,7 +223,7 @@ pub fn train(
 
   // Each group of lines is handled once, before the next is read, from where the last one left off.
   claim if succeeds { handle_lines.calls.size == LineReader.next_group.calls.size }
-  claim before handle_lines(current, lines, is_skipping, to_skip) {
+  claim before handle_lines(current, lines, is_skipping, to_skip, _) {
     handle_lines.calls.size + 1 == LineReader.next_group.calls.size
       and is_skipping == skips_bad
       and (last LineReader.next_group returned group and lines == group)
@@ -213,9 +231,17 @@ pub fn train(
   }
 
   known = store.model.event_count
-  if after > known { fail Gap { known, after } }
+  var to_skip: EventCount = 0, counter = Counter.for_new_input(store.tally)
+  if resume_after is some(count) {
+    if count > known { fail Gap { known, after: count } }
+    to_skip = known - count
+    counter = Counter.resuming(store.tally, to_skip)
+  }
 
-  var source = LineReader(reader), to_skip: EventCount = known - after
+  // If the last input had only bad lines, a crash mustn't leave them looking like this one's.
+  store.learn([], counter.tally)
+
+  var source = LineReader(reader)
   spec var requests = List<Request>()
   while not source.has_ended {
     invariant source.name() == name
@@ -229,7 +255,7 @@ pub fn train(
     invariant identical(store.model, model_after(start, requests, known - after))
     invariant to_skip == max(known - after - events_in(requests).size, 0)
 
-    handled = handle_lines(edit store, source.next_group(), skips_bad, edit to_skip)
+    handled = handle_lines(edit store, source.next_group(), skips_bad, edit to_skip, edit counter)
     proof groups_add_up(start, requests, handled, known - after)
     spec requests += handled
   }

@@ -4,8 +4,45 @@ pub module
 
 import bytes { Bytes }
 
+// --after finds its place by counting events. The last two fields say how far beyond the last event
+// the count has got, so that a resumed run doesn't count those lines again.
 pub data Tally {
-  total: Int = 0,  // over the model's whole life
+  total: Int = 0,        // over the model's whole life
+  since_event: Int = 0,  // those that came after the last event
+  leading: Int = 0,      // those of the latest input, if it has had no event yet
 }
 
 pub Tally is Bytes
+
+// Keeps the tally during one run.
+pub data Counter {
+  tally: Tally,
+  repeats: Int,      // how many of the next bad lines are in the tally already
+  is_leading: Bool,  // whether the input has had no event yet
+}
+
+pub fn Counter.for_new_input(tally: Tally) -> Counter {
+  Counter { tally: Tally { ..tally, leading: 0 }, repeats: 0, is_leading: true }
+}
+
+// The counter for the rest of an input whose first `skipped` events have been learned. If there are
+// none, some of the bad lines since the last event may belong to the input before it.
+pub fn Counter.resuming(tally: Tally, skipped: Int) -> Counter {
+  is_leading = skipped == 0
+  Counter { tally, repeats: if is_leading { tally.leading } else { tally.since_event }, is_leading }
+}
+
+pub fn Counter.pass_event(edit self) {
+  self = Counter { tally: Tally { total: @tally.total }, repeats: 0, is_leading: false }
+}
+
+pub fn Counter.pass_bad_line(edit self) {
+  if @repeats > 0 {
+    @repeats -= 1
+    return
+  }
+
+  @tally.total += 1
+  @tally.since_event += 1
+  if @is_leading { @tally.leading += 1 }
+}
