@@ -10,7 +10,8 @@ import server/scenarios {
 
 const no_model = "trainer: there's no model in that folder, so make one with `trainer init`\n"
 
-const unmeasured = "measured 0\nloss none\nrecent-loss none\nbaseline-loss none\nbad-lines 0\n"
+const no_losses = "measured 0\nloss none\nrecent-loss none\nbaseline-loss none\n"
+const unmeasured = "{no_losses}bad-lines 0\n"
 
 fn with_tool(scene: fn()) { scenarios.run(main, autostart: false, scene) }
 
@@ -398,7 +399,13 @@ test "an empty file in place of the one in use isn't taken for a new folder" wit
 type Word = a | b | c | price  // price shares a slot with b.
 data Term { word: Word, value: i8 }
 type Terms = List<Term> where it.size <= 3
-type Step = event(is_positive: Bool, Terms) | question(Terms) | blank
+
+type Step =
+  | event(is_positive: Bool, Terms)
+  | question(Terms)
+  | blank
+  | bad(is_question: Bool, Terms)
+
 type Steps = List<Step> where it.size <= 10
 
 fn features_text(terms: [Term]) -> Text {
@@ -415,6 +422,7 @@ type SlowModel {
   scales: [F64; 16] = [0.0; 16],
   sums: [F64; 16] = [0.0; 16],
   outcomes: List<(F64, Bool)> = [],  // each event's score and label
+  bad_lines: Int = 0,
 }
 
 // A plain model's slots and values, or an adaptive model's slots and their x.
@@ -485,12 +493,15 @@ fn mean_loss(outcomes: [(F64, Bool)]) -> Text {
 
 // The last lines of `status`. With so few events, the recent loss is the mean.
 fn SlowModel.figures(self) -> Text {
-  if @count == 0 { return "method {@kind.name}\n{unmeasured}" }
+  if @count == 0 {
+    return "method {@kind.name}\n{no_losses}bad-lines {@bad_lines}\n"
+  }
+
   share = F64(@outcomes.count(outcome => outcome.1)) / F64(@count)
   loss = mean_loss(@outcomes)
   baseline = mean_loss(@outcomes.map(outcome => (share, outcome.1)))
   "method {@kind.name}\nmeasured {@count}\nloss {loss}\nrecent-loss {loss}\n"
-    + "baseline-loss {baseline}\nbad-lines 0\n"
+    + "baseline-loss {baseline}\nbad-lines {@bad_lines}\n"
 }
 
 // Gives a command its input a few bytes at a time. It stops early if the command does.
@@ -514,6 +525,7 @@ test "a resumed run agrees with a slow model, however its input arrives" (
   rest: Steps,
   chunk_size: ChunkSize,
   ends_badly: Bool,
+  skips_bad: Bool,
 ) with scenarios {
   set_time_limit(120s)
   var slow = SlowModel { kind }, lines = List<Text>(), answers = ""
@@ -528,22 +540,36 @@ test "a resumed run agrees with a slow model, however its input arrives" (
         lines.push("?{features_text(terms)}\n")
         answers.add("{slow.score(terms)}\n")
       }
-      :blank => lines.push(" \n")
+      :bad(is_question, terms) if skips_bad => {
+        lines.push("{if is_question { "?" } else { "1" }}{features_text(terms)} price=NULL\n")
+        slow.bad_lines += 1
+        if is_question { answers.add("none\n") }
+      }
+      :blank | :bad(_, _) => lines.push(" \n")
     }
   }
 
-  ending = if ends_badly { "? a\n" } else { "" }
+  (option, last_line, fault) = if skips_bad {
+    (" --skip-bad", "? a", " has no newline")
+  } else {
+    ("", "? a\n", ", field 2 ")
+  }
+
+  ending = if ends_badly { last_line } else { "" }
   questions =
     rest.filter_map(step => if step is :question(terms) { some(copy terms) } else { none })
   with_model_of(kind, () => {
-    _ = output_of("train m", lines[..done.size].join(""))
+    _ = output_of("train m{option}", lines[..done.size].join(""))
     resumed = run_slowly(
-      "train m --after 0 --snapshot-bytes 1",
+      "train m --after 0 --snapshot-bytes 1{option}",
       "\u{feff}" + lines.join("") + ending,
       chunk_size,
     )
     expect (resumed.exit_code, resumed.stdout) == (Int(ends_badly), answers)
-    expect resumed.stderr.starts_with("trainer: line {lines.size + 1}, field 2 ") == ends_badly
+    messages = resumed.stderr.lines()
+    expect messages.size == slow.bad_lines + 1
+    expect messages[slow.bad_lines].starts_with("trainer: line {lines.size + 1}{fault}")
+      == ends_badly
 
     power_loss()
     expect (event_count(), output_of("weights m")) == (slow.count, slow.printed())
@@ -894,5 +920,44 @@ test "--after skips the bad questions among the events that it skips" with scena
     }
 
     expect bad_line_count() == 2
+  })
+}
+
+// The long name makes a snapshot of either kind due.
+test "whatever fails, a run with bad lines and its resumption are like an unbroken run"
+    with scenarios {
+  set_time_limit(120s)
+  kind = each(Kind.all)
+  earlier = "1\nx\n"
+  lines: List<Text> = ["? x\n", "1 {"d".repeat(1200)}=2\n", "x\n", "? x\n", "0 a=1\n", "x\n"]
+  with_model_of(kind, () => {
+    _ = output_of("train m --skip-bad", earlier)
+    first = simulate(() => {
+      run_command("train m --skip-bad --snapshot-bytes 1", input: lines.join(""))
+    })
+
+    power_loss()
+    (events, bad) = (event_count() - 1, bad_line_count() - 1)
+    if first.exit_code == 0 { expect (events, bad) == (2, 4) }
+    _ = output_of("init unbroken {kind.options}")
+    _ = output_of("train unbroken --skip-bad", earlier + lines[..events + bad].join(""))
+    expect report_of("m") == report_of("unbroken")
+
+    expect output_of("train m --skip-bad --after 1", lines.join("")) == "none\n".repeat(2 - events)
+    _ = output_of("train unbroken --skip-bad", lines[events + bad..].join(""))
+    expect report_of("m") == report_of("unbroken") and bad_line_count() == 5
+  })
+}
+
+test "two trainers at once lose no count" with scenarios {
+  with_model(() => {
+    check_concurrent(
+      "train m --skip-bad",
+      "train m --skip-bad",
+      reads: ["status m"],
+      busy: ["busy"],
+      first_input: "x\n",
+      second_input: "1 a=1\nx\nx\n",
+    )
   })
 }

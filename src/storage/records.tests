@@ -61,7 +61,18 @@ test "records keep their layout" {
       + "01"
 }
 
-// The same model as above, as it was saved before there were losses.
+test "records with a tally keep their layout" {
+  tally = Tally { total: 5, since_event: 3, leading: 2 }
+  model = Model.new(Settings { slots: 1, rate: 0.5, method: :plain(10) })
+  expect codec.hex(batch_record([parse_labeled("0")], tally))
+    == "c299cba102d16d49dc006083c7442d96dcd3020503"
+  expect codec.hex(snapshot_record(model, tally))
+    == "c240f7880e13981c27418e68c782e79b82c4e4e9840000e432755cd8f402e2000000000000e03fc1"
+      + "d9ec0a0100f1010000000000000000e20000000000000000f100f100e20000000000000000847714"
+      + "822e2d9645e400e20000000000000000e200000000000000000083c7442d96dcd3020503"
+}
+
+// The first model above, as it was saved before there were losses.
 const first_snapshot_hex =
   "c12ea1840e13981c274182c483e4324836d8f4e2000000000000e03f0a0802f10800000000000000"
     + "00000000000000d0bf000000000000e03f0000000000000000000000000000000000000000000000"
