@@ -3,14 +3,14 @@ part proofs/training
 
 import io
 import system
-import model/bad_lines { Counter }
+import model/bad_lines { Count, Counter, Tally }
 import model/events { Event, Feature, Request }
 import model/logistic { Model, trained_on }
 import storage/store { Store }
 import ./input { BadLine, Line, LineReader, are_lines_of }
 import ./messages
 import ./options { EventCount }
-import ./parsing { Parsed, are_requests_of, is_fault_of, is_passable, parse_lines }
+import ./parsing { Parsed, are_requests_of, is_fault_of, is_good, is_passable, parse_lines }
 
 // The input follows events that the model doesn't have.
 pub data Gap { known: Int, after: Int }
@@ -25,6 +25,19 @@ spec fn events_in(requests: [Request]) -> [Event] {
 spec fn model_after(start: Model, requests: [Request], skipped: Int) -> Model {
   given = events_in(requests)
   trained_on(start, given[skipped.clamp(0, given.size)..])
+}
+
+// The count once `requests` have been handled, apart from those up to the first `skipped` events.
+spec fn count_after(start: Count, requests: [Request], skipped: Int) -> Count {
+  last = requests.last() else return start
+  earlier = requests[..requests.size - 1]
+  count = count_after(start, earlier, skipped)
+  if events_in(earlier).size < skipped { return count }
+  match last {
+    :learn(_) => count.after_event()
+    :left_out(_, _, _) => count.after_bad_line()
+    :score(_) | :blank => count
+  }
 }
 
 // The positions of the questions, good or bad, that come after the first `skipped` events.
@@ -63,19 +76,28 @@ fn handle_requests(
   edit to_skip: EventCount,
   edit counter: Counter,
 ) {
+  proved require counter.tally == store.tally
   spec given = old requests
   spec start = old store.model
   spec skipped = old to_skip
+  spec first = (old counter).count()
   spec questions = questions_in(given, skipped)
   claim if succeeds {
     identical(store.model, model_after(start, given, skipped))
       and to_skip == max(skipped - events_in(given).size, 0)
+      and counter.count() == count_after(first, given, skipped)
+      and counter.tally == store.tally
   }
 
-  // If the disk or the output fails, what's been learned is still a start of the input.
+  claim if every request in given { request is not :left_out(_, _, _) } {
+    store.tally.total == old store.tally.total
+  }
+
+  // If the disk or the output fails, what's been learned and counted is still a start of the input.
   claim if fails { Store.learn failed _ or io.write_stdout failed _ }
   claim any count in 0..=given.size {
     identical(store.model, model_after(start, given[..count], skipped))
+      and count_after(first, given[..count], skipped).is_at(store.tally)
   }
 
   // Each question is answered in its turn, when just the events before it have been saved.
@@ -95,6 +117,7 @@ fn handle_requests(
   for at, request in take requests {
     invariant to_skip == max(skipped - events_in(given[..at]).size, 0)
     invariant identical(trained_on(store.model, batch), model_after(start, given[..at], skipped))
+    invariant counter.count() == count_after(first, given[..at], skipped)
     invariant answer.calls.size == questions_in(given[..at], skipped).size
 
     match take request {
@@ -136,19 +159,25 @@ fn handle_lines(
   edit to_skip: EventCount,
   edit counter: Counter,
 ) -> ProofOnly<List<Request>> {
+  proved require counter.tally == store.tally
   claim succeeds or fails BadLine or handle_requests failed _
   claim if succeeds {
     are_requests_of(result, lines, skips_bad)
       and identical(store.model, model_after(old store.model, result, old to_skip))
       and to_skip == max(old to_skip - events_in(result).size, 0)
+      and counter.count() == count_after((old counter).count(), result, old to_skip)
+      and counter.tally == store.tally
   }
+
+  claim skips_bad or store.tally.total == old store.tally.total
 
   // All of those lines are handled, just once, even if they're only questions and change no weight.
   claim never uses Stdout except [handle_requests]
   claim handle_requests.calls.size == 1
-  claim before handle_requests(current, given, skipped, _) {
+  claim before handle_requests(current, given, skipped, counting) {
     identical(current.model, old store.model)
       and skipped == old to_skip
+      and counting == old counter
       and given.size <= lines.size
       and are_requests_of(given, lines[..given.size], skips_bad)
       and (given.size == lines.size or not is_passable(lines[given.size], skips_bad))
@@ -158,6 +187,7 @@ fn handle_lines(
     any parse_lines(given, _) returned parsed {
       identical(given, lines)
         and identical(store.model, model_after(old store.model, parsed.requests, old to_skip))
+        and count_after((old counter).count(), parsed.requests, old to_skip).is_at(store.tally)
     }
   }
 
@@ -187,6 +217,14 @@ spec fn is_as_left(model: Model, to_skip: Int, start: Model, after: Int) -> Bool
   }
 }
 
+spec fn is_counter_as_left(counter: Counter, first: Count) -> Bool {
+  if handle_lines called {
+    last handle_lines(_, _, _, _, left) returned _ and counter == left
+  } else {
+    counter.count() == first
+  }
+}
+
 // What a whole input asked for.
 pub spec data Transcript { lines: List<Line>, requests: List<Request> }
 
@@ -203,6 +241,12 @@ pub fn train(
   spec name = (old reader).name
   spec start = old store.model
   spec after = resume_after else start.event_count
+  spec first = if resume_after is none {
+    Counter.for_new_input(old store.tally).count()
+  } else {
+    Counter.resuming(old store.tally, max(start.event_count - after, 0)).count()
+  }
+
   claim never uses Stdout except [answer]
   claim never uses Stdout except [handle_lines]
   claim (fails Gap) == (after > start.event_count)
@@ -215,7 +259,15 @@ pub fn train(
   claim if succeeds {
     are_requests_of(result.requests, result.lines, skips_bad)
       and identical(store.model, model_after(start, result.requests, start.event_count - after))
+      and count_after(first, result.requests, start.event_count - after).is_at(store.tally)
   }
+
+  // Each bad line of a new input adds one to the count, and nothing else does.
+  claim if succeeds and resume_after is none {
+    store.tally.total == old store.tally.total + result.lines.count(line => not is_good(line))
+  }
+
+  claim skips_bad or store.tally.total == old store.tally.total
 
   claim every contents: List<u8> {
     if succeeds and io.holds(name, contents) { are_lines_of(result.lines, contents) }
@@ -223,11 +275,12 @@ pub fn train(
 
   // Each group of lines is handled once, before the next is read, from where the last one left off.
   claim if succeeds { handle_lines.calls.size == LineReader.next_group.calls.size }
-  claim before handle_lines(current, lines, is_skipping, to_skip, _) {
+  claim before handle_lines(current, lines, is_skipping, to_skip, counter) {
     handle_lines.calls.size + 1 == LineReader.next_group.calls.size
       and is_skipping == skips_bad
       and (last LineReader.next_group returned group and lines == group)
       and is_as_left(current.model, to_skip, start, after)
+      and is_counter_as_left(counter, first)
   }
 
   known = store.model.event_count
@@ -250,15 +303,21 @@ pub fn train(
     }
 
     invariant handle_lines.calls.size == LineReader.next_group.calls.size
-    invariant is_as_left(store.model, to_skip, start, after)
+    invariant is_as_left(store.model, to_skip, start, after) and is_counter_as_left(counter, first)
     invariant are_requests_of(requests, source.lines, skips_bad)
     invariant identical(store.model, model_after(start, requests, known - after))
     invariant to_skip == max(known - after - events_in(requests).size, 0)
+    invariant counter.count() == count_after(first, requests, known - after)
+    invariant counter.tally == store.tally
+    invariant skips_bad or store.tally.total == old store.tally.total
 
     handled = handle_lines(edit store, source.next_group(), skips_bad, edit to_skip, edit counter)
     proof groups_add_up(start, requests, handled, known - after)
+    proof counts_add_up(first, requests, handled, known - after)
     spec requests += handled
   }
+
+  proof new_lines_are_counted(first, requests, source.lines, skips_bad)
 
   proof_only(Transcript { lines: source.lines, requests })
 }
@@ -275,4 +334,39 @@ pub proof fn resuming_is_exact(start: Model, done: [Request], rest: [Request]) {
 
   events_add_up(done, rest)
   logistic.batching_is_ignored(start, events_in(done), events_in(rest))
+}
+
+// It leaves that run's tally too. `saved` is the tally after `done`, the interrupted run's lines.
+pub proof fn resuming_counts_once(start: Tally, saved: Tally, done: [Request], rest: [Request]) {
+  spec first = Counter.for_new_input(start).count()
+  spec skipped = events_in(done).size
+
+  require skipped <= Int.max_value(), count_after(first, done, 0).is_at(saved)
+
+  spec resumed = Counter.resuming(saved, skipped).count()
+  claim count_after(resumed, done + rest, skipped) == count_after(first, done + rest, 0)
+
+  new_input_leaves(first, done)
+  repeats_are_passed(resumed, done, skipped)
+  counts_add_up(first, done, rest, 0)
+  counts_add_up(resumed, done, rest, skipped)
+}
+
+// The model at the end, and so at any later question, is the one that the input gives without a
+// line that's left out.
+pub proof fn left_out_teaches_nothing(
+  start: Model,
+  earlier: [Request],
+  line: Request,
+  later: [Request],
+  skipped: Int,
+) {
+  require line is :left_out(_, _, _)
+  claim identical(
+    model_after(start, earlier + [line] + later, skipped),
+    model_after(start, earlier + later, skipped),
+  )
+
+  events_add_up(earlier + [line], later)
+  events_add_up(earlier, later)
 }

@@ -21,6 +21,33 @@ pub data Counter {
   is_leading: Bool,  // whether the input has had no event yet
 }
 
+// A counter as claims see it, with numbers that can't overflow.
+pub spec data Count { total: Int, since_event: Int, leading: Int, repeats: Int, is_leading: Bool }
+
+pub spec fn Counter.count(self) -> Count {
+  Count {
+    total: @tally.total,
+    since_event: @tally.since_event,
+    leading: @tally.leading,
+    repeats: @repeats,
+    is_leading: @is_leading,
+  }
+}
+
+pub spec fn Count.is_at(self, tally: Tally) -> Bool {
+  (@total, @since_event, @leading) == (tally.total, tally.since_event, tally.leading)
+}
+
+pub spec fn Count.after_event(self) -> Count {
+  Count { total: @total, since_event: 0, leading: 0, repeats: 0, is_leading: false }
+}
+
+pub spec fn Count.after_bad_line(self) -> Count {
+  if @repeats > 0 { return Count { ..self, repeats: @repeats - 1 } }
+  leading = @leading + Int(@is_leading)
+  Count { ..self, total: @total + 1, since_event: @since_event + 1, leading }
+}
+
 pub fn Counter.for_new_input(tally: Tally) -> Counter {
   Counter { tally: Tally { ..tally, leading: 0 }, repeats: 0, is_leading: true }
 }
@@ -33,10 +60,14 @@ pub fn Counter.resuming(tally: Tally, skipped: Int) -> Counter {
 }
 
 pub fn Counter.pass_event(edit self) {
+  claim @count() == (old self).count().after_event()
+
   self = Counter { tally: Tally { total: @tally.total }, repeats: 0, is_leading: false }
 }
 
 pub fn Counter.pass_bad_line(edit self) {
+  claim @count() == (old self).count().after_bad_line()
+
   if @repeats > 0 {
     @repeats -= 1
     return

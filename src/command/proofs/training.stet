@@ -28,3 +28,58 @@ proof fn groups_add_up(start: Model, first: [Request], second: [Request], skippe
 
   events_add_up(first, second)
 }
+
+proof fn counts_add_up(start: Count, first: [Request], second: [Request], skipped: Int) {
+  spec left = max(skipped - events_in(first).size, 0)
+  claim count_after(count_after(start, first, skipped), second, left)
+    == count_after(start, first + second, skipped)
+
+  if second.size > 0 {
+    counts_add_up(start, first, second[..second.size - 1], skipped)
+    events_add_up(first, second[..second.size - 1])
+  }
+}
+
+proof fn new_lines_are_counted(start: Count, requests: [Request], lines: [Line], skips_bad: Bool) {
+  require are_requests_of(requests, lines, skips_bad)
+
+  spec end = count_after(start, requests, 0)
+  claim if start.repeats == 0 {
+    end.repeats == 0 and end.total == start.total + lines.count(line => not is_good(line))
+  }
+
+  if lines.size > 0 {
+    new_lines_are_counted(start, requests[..lines.size - 1], lines[..lines.size - 1], skips_bad)
+  }
+}
+
+// How many lines were left out after the last event.
+spec fn trailing(requests: [Request]) -> Int {
+  claim result >= 0
+
+  last = requests.last() else return 0
+  if last is :learn(_) { return 0 }
+  trailing(requests[..requests.size - 1]) + Int(last is :left_out(_, _, _))
+}
+
+proof fn new_input_leaves(start: Count, requests: [Request]) {
+  require start.repeats == 0, start.leading == 0, start.is_leading
+
+  spec end = count_after(start, requests, 0)
+  claim end.repeats == 0 and end.is_leading == events_in(requests).is_empty()
+  claim trailing(requests) == if end.is_leading { end.leading } else { end.since_event }
+
+  if requests.size > 0 { new_input_leaves(start, requests[..requests.size - 1]) }
+}
+
+proof fn repeats_are_passed(start: Count, requests: [Request], skipped: Int) {
+  spec passed = if events_in(requests).size == skipped { trailing(requests) } else { 0 }
+
+  require events_in(requests).size <= skipped, passed <= start.repeats
+
+  claim count_after(start, requests, skipped) == Count { ..start, repeats: start.repeats - passed }
+
+  if requests.size > 0 {
+    repeats_are_passed(start, requests[..requests.size - 1], skipped)
+  }
+}
