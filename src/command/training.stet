@@ -117,8 +117,10 @@ fn handle_requests(
   for at, request in take requests {
     invariant to_skip == max(skipped - events_in(given[..at]).size, 0)
     invariant identical(trained_on(store.model, batch), model_after(start, given[..at], skipped))
-    invariant counter.count() == count_after(first, given[..at], skipped)
     invariant answer.calls.size == questions_in(given[..at], skipped).size
+
+    // The counter runs ahead of the store's tally, as the batch does of its model.
+    invariant counter.count() == count_after(first, given[..at], skipped)
 
     match take request {
       :blank => {}
@@ -349,7 +351,6 @@ pub proof fn resuming_counts_once(start: Tally, saved: Tally, done: [Request], r
   new_input_leaves(first, done)
   repeats_are_passed(resumed, done, skipped)
   counts_add_up(first, done, rest, 0)
-  counts_add_up(resumed, done, rest, skipped)
 }
 
 // The model at the end, and so at any later question, is the one that the input gives without a
@@ -368,5 +369,4 @@ pub proof fn left_out_teaches_nothing(
   )
 
   events_add_up(earlier + [line], later)
-  events_add_up(earlier, later)
 }
