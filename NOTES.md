@@ -3,9 +3,9 @@
 ## Open questions
 - Should `--after` be able to say how many bad lines came before an input? It only counts events, so
   `bad-lines` can be off when `--after` is the model's own count, and the input begins with bad lines:
-  - If the run before it learned no event, they're taken for the ones that it counted, as they would
+  - If the run before it had bad lines and no event, they're taken for that run's, as they would
     be after a crash. So if it's really a new input, up to that many aren't counted. Leaving out
-    `--after` for a new input avoids that, unless the run is killed before it has opened the model.
+    `--after` for a new input avoids that, unless the run is killed before it has begun to read.
   - Otherwise they're taken as new. So if a feed is cut just after its last saved event, and not
     given again from its start, the bad lines that had been counted after that event count twice.
 
