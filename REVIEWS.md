@@ -64,3 +64,57 @@ README.md or NOTES.md names each of these, so they aren't counted as bugs. Each 
   Also a line of 10 million features, a value of 50 million digits, and 20 million blank lines.
 
 Power loss wasn't tried.
+
+## 2027-01-07, of 1e025fe (issue 20)
+This review looked where the last one didn't. It found one small bug, which loses no data. The code
+hasn't changed, and the last review's script still gives `events 100`, so that bug is the worse one.
+
+### Bug: `init` refuses a folder that has a model called `from` inside it
+Someone who keeps a model for each mail header, and then wants one for the whole message, runs:
+
+    trainer init spam/from
+    trainer init spam
+
+**The right answer.** The second `init` makes a model, as it does if the first is `spam/subject`.
+None of README.md's reasons for exit 3 applies, since `spam` has no model and nothing is damaged.
+
+**What it did.** It made nothing, exited with 3, and said "DATA: this folder holds only the files that
+an earlier Stet's DATA_MOVE set aside, so a server would start here with no data. Finish the move with
+the build that began it, or restore a backup". Made in the other order, both models work.
+
+### For the owner to decide
+These go on from the six above. README.md or NOTES.md allows or names each, and each was seen.
+
+7. **Should one wild value be able to ruin a plain model?** Rule 6 begins "No event can ruin my
+   model", but only promises finite numbers, and README.md's warning is about adaptive models. After
+   100,000 events of `1 price=1` and `0 price=-1` in turn, `price=1` scored 0.9994.
+   - After one `0 price=1e9` and 100,000 more good events, it scored 0, and `price=-1` scored 1.
+   - One `1 price=1e20 price=-1e20` instead rounded the weight of 7.5 away to 0, and it scored 0.501.
+     NOTES.md says that a repeated name's values add up, and `1 price=0` leaves the weight alone.
+8. **Should a byte-order mark be dropped from the start of any line?** Joining files that each have
+   one, with `cat`, leaves it there. `score` then gave 0.9994 and 0.501 for two lines of `price=1`,
+   with no warning. `train --skip-bad` took such a `?` for a bad label, gave three answers to four
+   questions, and exited with 0. So the later answers don't line up, despite rule 9. A question with
+   no space, as in `?price=1`, does the same.
+9. **Should README.md say to stop `train` before a backup?** The message for a lost file says to
+   restore one, but nothing says how to take it. Of 350 copies by `cp -r` during a busy `train`, one was
+   damaged. Another opened with no warning, and had 5,102 fewer events than before the copy began.
+
+### What else was tried, with no bug found
+- 8,336 runs of the built `train` with a fault at one of its file calls: a kill, an interruption, or a
+  disk error or a full disk, once or repeated. Some began from a killed run's folder. Each left a start
+  of the input, and resumed to the bits and `bad-lines` of an unbroken run. Also failed reads in
+  `status`, and real limits on file size and open files.
+- 7,552 folders as a power loss could leave them, made from `train`'s traced writes by dropping
+  unsynced sectors at random, with a second loss during recovery. None lost an event from before an
+  answer or the end of a run. No power was really cut.
+- 2,568 runs of `status`, `train` or `init`, each paused at a file call while another `train` took
+  snapshots or was killed in one. Also a second `train` through hard links, and a link to the model
+  that's changed during `train`.
+- Real builds from before the losses and before `--skip-bad`, and a release build. All gave the same
+  weights, even when an old one was killed and the release resumed it. The old ones refuse a model
+  that has counted a bad line, and leave its files alone.
+- Input from a named pipe, a socket that's reset, a terminal, a pipe that doesn't block, a file that
+  was partly read, and a feed that's idle for five minutes. Signals, slow readers, and odd folder names.
+- Two million each of events, questions and bad questions, and 100 short runs. Neither memory nor the
+  log kept growing.
