@@ -961,3 +961,25 @@ test "two trainers at once lose no count" with scenarios {
     )
   })
 }
+
+fn rename(from: Path, to: Path) {
+  main_host().run_function(() => io.rename(from, to) catch _ { panic("it can be renamed") })
+}
+
+fn moved_file(name: Str) -> Text {
+  "trainer: training stopped, because {name} or its folder was renamed, removed or replaced\n"
+}
+
+test "train stops if its spare file is restored from a backup, and loses nothing" with scenarios {
+  with_model(() => {
+    backup = train_past_a_snapshot()
+    trainer = start_command("train m --snapshot-bytes 1")
+    wait(1s)
+    rename("m/model.0", "m/model.0~")  // This is what `cp -b` does.
+    write_file("m/model.0", backup)
+    trainer.type_text(long_event(3))
+    trainer.close_input()
+    expect (trainer.wait_for_exit(1m), trainer.stderr()) == (3, moved_file("model.0"))
+    expect output_of("weights m") == unbroken_weights([0, 1, 2].map(long_event))
+  })
+}
