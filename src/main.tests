@@ -7,6 +7,7 @@ import server/scenarios {
   CommandResult, check_all_or_nothing, check_concurrent, kill, main_host, power_loss,
   read_file_bytes, remove_file, run_command, set_disk_fault, start_command, wait, write_file,
 }
+import sim
 
 const no_model = "trainer: there's no model in that folder, so make one with `trainer init`\n"
 
@@ -82,8 +83,8 @@ fn with_model(scene: fn()) { with_model_of(:plain, scene) }
 // All that can be seen of a model.
 fn report_of(folder: Str) -> Text { output_of("status {folder}") + output_of("weights {folder}") }
 
-fn event_count() -> Int {
-  count = output_of("status m").lines()[0].trim_prefix("events ").to_int()
+fn event_count(folder: Str = "m") -> Int {
+  count = output_of("status {folder}").lines()[0].trim_prefix("events ").to_int()
   count else panic("status begins with the count")
 }
 
@@ -667,11 +668,11 @@ test "a trainer whose folder is moved stops, and doesn't ask for a new model" wi
     trainer = start_command("train m")
     trainer.type_text("1 a=1\n")
     wait(1s)
-    main_host().run_function(() => io.rename("m", "moved") catch _ { panic("it can be moved") })
+    rename("m", "moved")
     wait(1s)
     trainer.type_text("0 b=1\n?\n")
     expect (trainer.wait_for_exit(1m), trainer.stdout()) == (3, "")
-    expect trainer.stderr().ends_with("trainer: saving failed: no such file or folder: missing\n")
+    expect trainer.stderr() == moved_file("model.0")
     expect output_of("weights moved") == unbroken_weights(["1 a=1"])
   })
 }
@@ -979,6 +980,92 @@ test "train stops if its spare file is restored from a backup, and loses nothing
     write_file("m/model.0", backup)
     trainer.type_text(long_event(3))
     trainer.close_input()
+    expect (trainer.wait_for_exit(1m), trainer.stderr()) == (3, moved_file("model.0"))
+    expect output_of("weights m") == unbroken_weights([0, 1, 2].map(long_event))
+  })
+}
+
+type Move = renamed | removed | replaced | replaced_and_kept
+
+// The replacement is a copy, so only the file's identity shows that it isn't the same one.
+fn move_file(name: Str, move: Move) {
+  contents = read_file_bytes("m/{name}") else panic("it's there")
+  if move is :renamed | :replaced_and_kept {
+    rename("m/{name}", "m/{name}~")
+  } else {
+    remove_file("m/{name}")
+  }
+
+  if move is :replaced | :replaced_and_kept { write_file("m/{name}", contents) }
+}
+
+// A file is spare until a snapshot in it is complete, and that takes the dashes out of its header.
+fn is_spare(path: Str) -> Bool {
+  contents = read_file_bytes(path) else panic("it's there")
+  contents.is_empty() or contents.starts_with("\n-")
+}
+
+const most_operations = 260
+
+// Each save here takes a snapshot, and after a crash, so does opening the model.
+test "whenever a file is moved, train confirms only what's in the folder" with scenarios {
+  set_time_limit(120s)
+  (name, move, has_crashed) = (each("model.0", "model.1"), each(Move.all), each(false, true))
+  operation = each(1..=most_operations)
+  lines = [0, 1, 2, 3].map(long_event)
+  with_model(() => {
+    if has_crashed {
+      kill_a_trainer_in_a_sync()
+    } else {
+      _ = output_of("train m", lines[..2].join(""))
+    }
+
+    (result, was_spare) = sim.pause_at_file_operation(
+      operation,
+      1m,
+      () => run_command("train m --snapshot-bytes 1", input: "?\n{lines[2]}?\n{lines[3]}"),
+      _ => {
+        for file in ["model.0", "model.1"] {
+          write_file("before/{file}", read_file_bytes("m/{file}") else panic("it's there"))
+        }
+
+        was_spare = is_spare("m/{name}")
+        move_file(name, move)
+        was_spare
+      },
+    )
+
+    if operation == most_operations { expect was_spare is none }  // So none was left out.
+    if was_spare is none { return }
+
+    if result.exit_code != 0 {
+      expect result.exit_code == 3
+      expect result.stderr.ends_with(moved_file(name)) or result == lost_file(name)
+    }
+
+    // Only a file that's replaced before train opens it can be trained any further.
+    saved = event_count("before")
+    confirmed = if result.exit_code == 0 { 4 } else { 1 + result.stdout.lines().size }
+    if confirmed > saved { expect result.exit_code == 0 and event_count() == 4 }
+
+    if was_spare == true {
+      if read_file_bytes("m/{name}") is none { write_file("m/{name}", "") }
+      expect event_count() >= saved
+      expect output_of("weights m") == unbroken_weights(lines[..event_count()])
+    }
+  })
+}
+
+test "train stops if its spare file is written over between saves" with scenarios {
+  with_model(() => {
+    backup = train_past_a_snapshot()
+    trainer = start_command("train m")
+    wait(1s)
+    main_host().run_function(() => {
+      io.open_to_write("m/model.0").write_at(0, backup) catch _ { panic("it can be written") }
+    })
+
+    trainer.type_text("{long_event(3)}?\n")
     expect (trainer.wait_for_exit(1m), trainer.stderr()) == (3, moved_file("model.0"))
     expect output_of("weights m") == unbroken_weights([0, 1, 2].map(long_event))
   })
