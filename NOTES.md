@@ -14,6 +14,7 @@
    what an uninterrupted run over the same events would have left.
 2. An event is learned whole or not at all, and in the order that I gave.
 3. An event is never lost once `train` has finished, or has answered a question that came after it.
+   `train` never confirms, in either way, an event that it saved outside the model's own two files.
 4. A feature's name always gets the same slot, and that slot is in the table.
 5. A line gives its label with all of its features, or an error that names its first bad field.
 6. No event can ruin my model. However huge or tiny its values are, the weights and the losses stay
@@ -57,7 +58,12 @@
 - Questions share no sync. No event after a `?` is saved until that has been answered, so a resumed
   run misses no answer.
 - A second `train` on a model is refused as busy while the first is running.
-- If the folder is moved or its files are replaced during `train`, the next save fails, and stops it.
+- If the folder or either file is renamed, removed or replaced during `train`, the next save stops it,
+  with exit 3. A run that has nothing more to save doesn't notice.
+- If that file was the spare, the other holds every event that had been saved. The spare becomes the
+  file in use at the moment that a snapshot in it is complete.
+- Writing over the spare in place, as a plain `cp` does, only stops `train` if that changes its size
+  between two saves.
 - `--after` only counts events. With the wrong file or count, or another `train` in between, it skips
   events that were never learned, and exits with 0.
 - `--after` skips the `?` lines among the events that it skips, good or bad, and refuses a count that

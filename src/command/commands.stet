@@ -87,6 +87,9 @@ fn describe_failure(failure: store.Failure) -> Text {
       "the folder has lost {name}, which may have had the latest events. Restore the folder "
         + "from a backup, or make an empty {name} to go on with what's left"
     }
+    :moved_file(name) => {
+      "training stopped, because {name} or its folder was renamed, removed or replaced"
+    }
     :disk(message) => message
   }
 }

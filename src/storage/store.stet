@@ -4,16 +4,24 @@ pub module
 import backoff
 import error
 import io
+import system { Disk, Fs }
 import model/bad_lines { Tally }
 import model/events { Event }
 import model/logistic { Model, Settings, trained_on }
 import server/wal
+import ./own_files { OwnFiles, PlainFs }
 import ./records { Record, Replay, last_tally, replayed }
 
 const log_name = "model"
 const log_files: List<Text> = ["{log_name}.0", "{log_name}.1"]
 
-pub type Failure = no_model | exists | busy | lost_file(name: Text) | disk(message: Text)
+pub type Failure =
+  | no_model
+  | exists
+  | busy
+  | lost_file(name: Text)
+  | moved_file(name: Text)
+  | disk(message: Text)
 
 fn opening_failure(e: error.Error) -> Failure {
   if e.cause is :busy { :busy } else { :disk(e.operator_message()) }
@@ -56,7 +64,6 @@ spec fn is_all_replayed(replay: Replay) -> Bool {
 fn open_log(folder: Path) -> (wal.BlockingLog, Replay) {
   claim if succeeds { is_all_replayed(result.1) }
 
-  check_no_file_is_lost(folder)
   var replay = Replay.new()
   log = wal.open_blocking(folder, log_name, record => {
     claim is_applied_once(record, result)
@@ -83,6 +90,7 @@ pub fn create(folder: Path, settings: Settings) fails Failure {
     failure is not :no_model and (wal.BlockingLog.append never called or failure is :disk(_))
   }
 
+  check_no_file_is_lost(folder)
   var (log, replay) = open_log(folder)
   if replay.model is not none { fail Failure.exists }
   log.append(records.snapshot_record(Model.new(settings), Tally {})) catch e {
@@ -133,6 +141,7 @@ pub fn load(folder: Path) -> Loaded fails Failure {
 // A model that's open for training. While it is, no other process can train that model.
 pub unique type Store {
   log: wal.BlockingLog,
+  files: OwnFiles,
   pub readonly model: Model,
   pub readonly tally: Tally,
   saved: ProofOnly<List<Record>>,  // the records that were replayed, and then those appended
@@ -153,15 +162,25 @@ pub fn open(folder: Path, snapshot_bytes: Int) -> Store fails Failure {
   claim never uses files except [files.read, wal.open_blocking, wal.BlockingLog.repair]
 
   // Opening a log creates it, which a mistyped folder mustn't do.
-  if log_files.all(name => file_size(folder, name) is none) { fail Failure.no_model }
+  if log_files.all(name => (file_size(folder, name) else 0) == 0) { fail Failure.no_model }
 
-  var (log, replay) = open_log(folder)
+  check_no_file_is_lost(folder)
+  var files = OwnFiles(folder, log_files)
+
+  // After a crash, opening and repairing copy the log from one file to the other.
+  var (log, replay) = with Fs = PlainFs {}, Disk = files { open_log(folder) } catch failure {
+    files.check_in_place()
+    fail failure
+  }
+
   model = replay.model else fail Failure.no_model
 
   // Otherwise we could report events as learned that a power failure would still take away.
-  if not log.repair() { fail Failure.disk("the disk has no room to recover the log") }
+  is_repaired = with Disk = files { log.repair() }
+  files.check_after_save()
+  if not is_repaired { fail Failure.disk("the disk has no room to recover the log") }
   log.set_checkpoint_size(snapshot_bytes)
-  Store { log, model, tally: replay.tally, saved: proof_only(replay.log) }
+  Store { log, files, model, tally: replay.tally, saved: proof_only(replay.log) }
 }
 
 // Claims can't name the calls of `put`, so they name this.
@@ -174,7 +193,14 @@ pub fn Store.learn(edit self, batch: [Event], tally: Tally) fails Failure {
     identical(@model, trained_on(old @model, batch)) and @tally == tally
   }
 
-  claim if fails { identical(@model, old @model) and @tally == old @tally }
+  // If it fails, it has still learned just what the log took.
+  claim if fails {
+    if wal.BlockingLog.append returned _ {
+      identical(@model, trained_on(old @model, batch)) and @tally == tally
+    } else {
+      identical(@model, old @model) and @tally == old @tally
+    }
+  }
 
   // What's learned or counted is logged, and just once.
   claim if succeeds and (batch.size > 0 or tally != old @tally) {
@@ -190,18 +216,39 @@ pub fn Store.learn(edit self, batch: [Event], tally: Tally) fails Failure {
       and record == records.snapshot_record(trained_on(old @model, batch), tally)
   }
 
-  // Only the disk can refuse a batch. The model is open and ours, so it's never missing or busy.
-  claim if fails { wal.BlockingLog.append failed _ }
-  claim if fails failure { failure is :disk(_) }
+  // A batch only counts as saved if both files were the folder's own before it, and after it.
+  claim before wal.BlockingLog.append(_, _) { OwnFiles.check_before_save returned _ }
+  claim if succeeds {
+    after wal.BlockingLog.append(_, _) returned _ { OwnFiles.check_after_save returned _ }
+  }
+
+  // Only the disk or a moved file can refuse a batch. The model is open and ours, so it's never
+  // missing or busy.
+  claim if fails {
+    wal.BlockingLog.append failed _
+      or OwnFiles.check_before_save failed _
+      or OwnFiles.check_after_save failed _
+  }
+
+  claim if fails failure { failure is :disk(_) | :moved_file(_) }
 
   if batch.is_empty() and tally == @tally { return }
-  @log.append(records.batch_record(batch, tally)) catch e { fail saving_failure(e) }
+  @files.check_before_save()
+  @log.append(records.batch_record(batch, tally)) catch e {
+    @files.check_in_place()
+    fail saving_failure(e)
+  }
+
   @saved = proof_only(@saved + [:tallied_batch(batch, tally)])
   @tally = tally
   @model.learn_all(batch)
-  @log.checkpoint_if_due(put => {
-    claim put_record.calls.size == 1
+  with Disk = @files {
+    @log.checkpoint_if_due(put => {
+      claim put_record.calls.size == 1
 
-    put_record(put, records.snapshot_record(@model, @tally))
-  })
+      put_record(put, records.snapshot_record(@model, @tally))
+    })
+  }
+
+  @files.check_after_save()
 }
