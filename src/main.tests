@@ -1070,3 +1070,15 @@ test "train stops if its spare file is written over between saves" with scenario
     expect output_of("weights m") == unbroken_weights([0, 1, 2].map(long_event))
   })
 }
+
+test "byte-order marks at the start of any line are dropped" with scenarios {
+  with_tool(() => {
+    _ = output_of("init m --slots 16 --rate 0.5")
+    expect output_of(
+      "train m",
+      "\u{feff}1 price=1\n\u{feff}\n\u{feff}\u{feff}0 lunch=1\n\u{feff}? price=1\n",
+    ) == "0.5545451142191999\n"
+    expect output_of("score m", "\u{feff}price=1\n\u{feff}price=1\nprice=1\n\u{feff}")
+      == "0.5545451142191999\n".repeat(3)
+  })
+}
