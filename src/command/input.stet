@@ -21,8 +21,24 @@ pub fn BadLine.message(self) -> Text {
 
 const byte_order_mark: [u8] = [0xef, 0xbb, 0xbf]
 
-spec fn without_mark(input: [u8]) -> [u8] {
-  if byte_order_mark.is_prefix_of(input) { input[byte_order_mark.size..] } else { input }
+spec fn unmarked(line: [u8]) -> [u8] {
+  claim result.size <= line.size and result == line[line.size - result.size..]
+
+  if byte_order_mark.is_prefix_of(line) { unmarked(line[byte_order_mark.size..]) } else { line }
+}
+
+// The input as though the marks at the start of each line weren't there.
+spec fn without_marks(input: [u8]) -> [u8] {
+  at = input.find_last('\n') else return unmarked(input)
+  without_marks(input[..at]) + ['\n'] + unmarked(input[at + 1..])
+}
+
+// Joining files that end in a newline doesn't change the text of any line.
+pub proof fn joining_changes_no_line(first: [u8], second: [u8]) {
+  claim without_marks(first + ['\n'] + second)
+    == without_marks(first + ['\n']) + without_marks(second)
+
+  if second.find_last('\n') is some(at) { joining_changes_no_line(first, second[..at]) }
 }
 
 spec fn joined(lines: [Line]) -> [u8] {
@@ -35,7 +51,7 @@ spec fn is_whole_line(line: Line, number: Int) -> Bool {
 
 // Whether cutting `input` at its newlines gives just these lines.
 pub spec fn are_lines_of(lines: [Line], input: [u8]) -> Bool {
-  joined(lines) == without_mark(input) and every i, line in lines {
+  joined(lines) == without_marks(input) and every i, line in lines {
     line.number == i + 1
       and not line.text.has('\n')
       and (line.has_newline or (i == lines.size - 1 and line.text.size > 0))
@@ -51,15 +67,15 @@ type Splitter {
 }
   claim @line_count == @lines.size and not @unfinished.has('\n')
   claim every i, line in @lines { is_whole_line(line, i + 1) }
-  claim if @line_count == 0 {
-    @unfinished == @input
+  claim if @input.find_last('\n') is some(at) {
+    joined(@lines) == without_marks(@input[..at]) + ['\n'] and @unfinished == @input[at + 1..]
   } else {
-    @input.has('\n') and joined(@lines) + @unfinished == without_mark(@input)
+    @lines.is_empty() and @unfinished == @input
   }
 
 // The text of the line that follows `line_count` others.
 fn text_of(take raw: List<u8>, line_count: Int) -> List<u8> {
-  claim result == if line_count == 0 { without_mark(old raw) } else { old raw }
+  claim result == unmarked(old raw)
 
   if line_count == 0 and raw.starts_with(byte_order_mark) {
     raw.remove_range(0, byte_order_mark.size)
