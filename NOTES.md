@@ -24,6 +24,7 @@
 8. A line that's left out teaches nothing. The weights, the losses and the scores are those that the
    same input gives without that line.
 9. With `--skip-bad`, the answers line up with my questions, good or bad.
+10. Joining files that end in a newline doesn't change how any line is read.
 
 ## Other rules
 - A name is any bytes but white space and `=`, and its case matters. The values of a repeated name add up.
@@ -46,8 +47,8 @@
 - A build from before `--skip-bad` can't open a model that has counted a bad line. It exits with 3.
 - Fields are counted from 1, and the label or the `?` is the first.
 - `train` skips a blank line. `score` answers it from the bias alone, so answers line up with lines.
-- Lines may end in CR LF, and a byte-order mark at the start of the input is dropped. Anywhere else,
-  as in files that were joined, it's part of its field, so `score` takes it as part of a name.
+- Lines may end in CR LF, and any byte-order marks at the start of a line are dropped. Anywhere else,
+  even after a space, a mark is part of its field.
 - A file that grows is only read as far as it went when the command started.
 - Without `--skip-bad`, a bad line stops `train`, with the events before it saved. It stops `score`
   too, once the lines before it are answered.

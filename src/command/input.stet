@@ -73,14 +73,17 @@ type Splitter {
     @lines.is_empty() and @unfinished == @input
   }
 
-// The text of the line that follows `line_count` others.
-fn text_of(take raw: List<u8>, line_count: Int) -> List<u8> {
+fn text_of(take raw: List<u8>) -> List<u8> {
   claim result == unmarked(old raw)
 
-  if line_count == 0 and raw.starts_with(byte_order_mark) {
-    raw.remove_range(0, byte_order_mark.size)
+  var start = 0
+  while raw[start..].starts_with(byte_order_mark) {
+    invariant start <= raw.size and unmarked(raw[start..]) == unmarked(raw)
+
+    start += byte_order_mark.size
   }
 
+  raw.remove_range(0, start)
   raw
 }
 
@@ -95,7 +98,7 @@ fn Splitter.extend_line(edit self, text: [u8]) {
 fn Splitter.end_line(edit self) -> Line {
   claim @input == old @input + ['\n'] and @lines == old @lines + [result]
 
-  text = text_of(replace(edit @unfinished, []), @line_count)
+  text = text_of(replace(edit @unfinished, []))
   @line_count += 1
   line = Line { number: @line_count, text, has_newline: true }
   @input = proof_only(@input + ['\n'])
@@ -125,7 +128,7 @@ fn Splitter.push(edit self, chunk: [u8]) -> List<Line> {
 fn Splitter.finish(self) -> List<Line> {
   claim are_lines_of(@lines + result, @input)
 
-  text = text_of(@unfinished, @line_count)
+  text = text_of(@unfinished)
   if text.is_empty() { [] } else { [Line { number: @line_count + 1, text, has_newline: false }] }
 }
 
