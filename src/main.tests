@@ -1082,3 +1082,19 @@ test "byte-order marks at the start of any line are dropped" with scenarios {
       == "0.5545451142191999\n".repeat(3)
   })
 }
+
+test "with --skip-bad, a question that's left out or passed over gets none" with scenarios {
+  input = "? price=1\n? ad=x\n1 ad=1\n?price=1\n? ad=1\n"
+  with_tool(() => {
+    _ = output_of("init m --slots 16 --rate 0.5")
+    _ = output_of("train m", "1 price=1\n0 lunch=1\n")
+    expect output_of("train m --skip-bad", input)
+      == "0.5545451142191999\nnone\nnone\n0.6168694328294448\n"
+    expect output_of("train m --skip-bad --after 2", input)
+      == "none\nnone\nnone\n0.6168694328294448\n"
+    expect output_of("train m --after 2", "? price=1\n1 ad=1\n? ad=1\n") == "0.6168694328294448\n"
+    expect output_of("status m")
+      == "events 3\nslots 16\nrate 0.5\ndecay 1000\ncurrent-rate 0.49925168329229447\nmethod plain\n"
+        + "measured 3\nloss 0.742609\nrecent-loss 0.742609\nbaseline-loss 0.636514\nbad-lines 2\n"
+  })
+}
