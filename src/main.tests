@@ -406,6 +406,7 @@ type Step =
   | question(Terms)
   | blank
   | bad(is_question: Bool, Terms)
+  | unspaced_question(Terms)
 
 type Steps = List<Step> where it.size <= 10
 
@@ -535,7 +536,11 @@ test "a resumed run agrees with a slow model, however its input arrives" (
       :event(is_positive, terms) => {
         lines.push("{Int(is_positive)}{features_text(terms)}\r\n")
         slow.learn(is_positive, terms)
-        if at < done.size { answers.clear() }  // The questions before a skipped event are skipped.
+
+        // The questions before a skipped event are passed over.
+        if at < done.size {
+          answers = if skips_bad { "none\n".repeat(answers.lines().size) } else { "" }
+        }
       }
       :question(terms) => {
         lines.push("?{features_text(terms)}\n")
@@ -546,7 +551,12 @@ test "a resumed run agrees with a slow model, however its input arrives" (
         slow.bad_lines += 1
         if is_question { answers.add("none\n") }
       }
-      :blank | :bad(_, _) => lines.push(" \n")
+      :unspaced_question(terms) if skips_bad => {
+        lines.push("?price=1{features_text(terms)}\n")
+        slow.bad_lines += 1
+        answers.add("none\n")
+      }
+      :blank | :bad(_, _) | :unspaced_question(_) => lines.push(" \n")
     }
   }
 
@@ -801,8 +811,9 @@ test "a line that's left out gets its usual message, and a question gets none" w
     ("\u{feff}? a\r\n", "none\n"),
     (" \t?\ta=1 =2\n", "none\n"),
     ("? ?\n", "none\n"),
-    ("?a=1\n", ""),
-    ("?? a=1\n", ""),
+    ("?a=1\n", "none\n"),
+    ("?? a=1\n", "none\n"),
+    ("a? b=1\n", ""),
     ("1 ?\n", ""),
     ("1 \u{1b}[2J\n", ""),
     ("0 {"a".repeat(5000)}\n", ""),
@@ -909,12 +920,12 @@ test "a run that a bad line stopped can be finished with --skip-bad" with scenar
   })
 }
 
-test "--after skips the bad questions among the events that it skips" with scenarios {
+test "--after doesn't count the bad questions among the events that it skips" with scenarios {
   input = "? a\n1 a=2 b=-1\n? b\n? b=1\n"
   with_model(() => {
     expect output_of("train m --skip-bad", input) == "none\nnone\n0.5\n"
     expect run_command("train m --skip-bad --after 0", input: input) == CommandResult {
-      stdout: "none\n0.5\n",
+      stdout: "none\nnone\n0.5\n",
       stderr: "trainer: line 1, field 2 \"a\": a feature must be name=value\n"
         + "trainer: line 3, field 2 \"b\": a feature must be name=value\n"
         + "learned 0 events, 1 in all\n",
@@ -944,7 +955,7 @@ test "whatever fails, a run with bad lines and its resumption are like an unbrok
     _ = output_of("train unbroken --skip-bad", earlier + lines[..events + bad].join(""))
     expect report_of("m") == report_of("unbroken")
 
-    expect output_of("train m --skip-bad --after 1", lines.join("")) == "none\n".repeat(2 - events)
+    expect output_of("train m --skip-bad --after 1", lines.join("")) == "none\nnone\n"
     _ = output_of("train unbroken --skip-bad", lines[events + bad..].join(""))
     expect report_of("m") == report_of("unbroken") and bad_line_count() == 5
   })

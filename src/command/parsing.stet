@@ -7,6 +7,11 @@ pub spec fn is_good(line: Line) -> Bool {
   fields.size == 0 or (line.has_newline and events.is_request(fields))
 }
 
+// Whether whoever wrote this line expects an answer, even if it's bad.
+pub spec fn is_asking(line: Line) -> Bool {
+  line.text.words().list().first() is some(head) and head.first() == '?'
+}
+
 // Whether training goes on past this line.
 pub spec fn is_passable(line: Line, skips_bad: Bool) -> Bool {
   is_good(line) or (skips_bad and line.has_newline)
@@ -18,7 +23,7 @@ spec fn is_request_of(request: Request, line: Line) -> Bool {
   request is :left_out(number, field, is_question)
     and number == line.number
     and events.is_first_bad_field(fields, field)
-    and is_question == (fields[0] == ['?'])
+    and is_question == is_asking(line)
 }
 
 pub spec fn are_requests_of(requests: [Request], lines: [Line], skips_bad: Bool) -> Bool {

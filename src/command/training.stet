@@ -10,7 +10,9 @@ import storage/store { Store }
 import ./input { BadLine, Line, LineReader, are_lines_of }
 import ./messages
 import ./options { EventCount }
-import ./parsing { Parsed, are_requests_of, is_fault_of, is_good, is_passable, parse_lines }
+import ./parsing {
+  Parsed, are_requests_of, is_asking, is_fault_of, is_good, is_passable, parse_lines,
+}
 
 // The input follows events that the model doesn't have.
 pub data Gap { known: Int, after: Int }
@@ -172,6 +174,7 @@ fn handle_lines(
   }
 
   claim skips_bad or store.tally.total == old store.tally.total
+  claim if succeeds and skips_bad { answer.calls.size == lines.count(line => is_asking(line)) }
 
   // All of those lines are handled, just once, even if they're only questions and change no weight.
   claim never uses Stdout except [handle_requests]
@@ -271,6 +274,11 @@ pub fn train(
 
   claim skips_bad or store.tally.total == old store.tally.total
 
+  // A feeder can pair its questions with the answers, whatever is left out or passed over.
+  claim if succeeds and skips_bad {
+    answer.calls.size == result.lines.count(line => is_asking(line))
+  }
+
   claim every contents: List<u8> {
     if succeeds and io.holds(name, contents) { are_lines_of(result.lines, contents) }
   }
@@ -312,6 +320,9 @@ pub fn train(
     invariant counter.count() == count_after(first, requests, known - after)
     invariant counter.tally == store.tally
     invariant skips_bad or store.tally.total == old store.tally.total
+    invariant if skips_bad {
+      answer.calls.size == source.lines.count(line => is_asking(line))
+    }
 
     handled = handle_lines(edit store, source.next_group(), skips_bad, edit to_skip, edit counter)
     proof groups_add_up(start, requests, handled, known - after)
