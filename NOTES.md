@@ -23,7 +23,8 @@
    scoring and within the limit, every score keeps its bits.
 8. A line that's left out teaches nothing. The weights, the losses and the scores are those that the
    same input gives without that line.
-9. With `--skip-bad`, the answers line up with my questions, good or bad.
+9. With `--skip-bad`, a run that finishes gives one answer for each question in its input, good or
+   bad, in order, even when it's resumed.
 10. Joining files that end in a newline doesn't change how any line is read.
 
 ## Other rules
@@ -53,7 +54,7 @@
 - Without `--skip-bad`, a bad line stops `train`, with the events before it saved. It stops `score`
   too, once the lines before it are answered.
 - `none` is an answer like any other, so the events before it are saved first, and so is its count.
-- `?a=1` is a bad label and not a question, so it gets no answer. Nor does a last line with no newline.
+- `?a=1` has a bad label, so it's never scored. A last line with no newline gets no answer.
 - `train` refuses a last line with no newline, since a feeder that's killed can leave `1 a=0.2` of
   `1 a=0.25 b=1`. `score` accepts it, as it saves nothing.
 - Questions share no sync. No event after a `?` is saved until that has been answered, so a resumed
@@ -67,8 +68,9 @@
   between two saves.
 - `--after` only counts events. With the wrong file or count, or another `train` in between, it skips
   events that were never learned, and exits with 0.
-- `--after` skips the `?` lines among the events that it skips, good or bad, and refuses a count that
-  the model hasn't reached.
+- `--after` passes over the questions among the events that it skips. With `--skip-bad` each gets
+  `none`, and without it they get no answer.
+- `--after` refuses a count that the model hasn't reached.
 - By rule 1, a resumed run doesn't count a bad line again. It passes over those among the events that
   it skips, and those that were counted after the last saved event. Each still gets its message.
 - `status`, `score` and `weights` may see events that are written but not yet synced, which a power

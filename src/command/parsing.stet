@@ -51,7 +51,7 @@ fn request_in(line: Line, skips_bad: Bool) -> Request fails BadLine {
 
   events.parse_request(line.text) catch field {
     if not skips_bad { fail BadLine { number: line.number, reason: :field(field) } }
-    :left_out(line.number, field, line.text.words().first() is some(head) and head == "?")
+    :left_out(line.number, field, line.text.words().first() is some(head) and head.starts_with("?"))
   }
 }
 

@@ -42,14 +42,16 @@ spec fn count_after(start: Count, requests: [Request], skipped: Int) -> Count {
   }
 }
 
-// The positions of the questions, good or bad, that come after the first `skipped` events.
-spec fn questions_in(requests: [Request], skipped: Int) -> [Int] {
+// The positions of the questions, good or bad, that get an answer. Without --skip-bad, that's just
+// those after the first `skipped` events.
+spec fn questions_in(requests: [Request], skipped: Int, skips_bad: Bool) -> [Int] {
   claim every at in result { 0 <= at < requests.size }
 
   last = requests.last() else return []
   at = requests.size - 1
-  earlier = questions_in(requests[..at], skipped)
-  if last is :score(_) | :left_out(_, _, true) and events_in(requests[..at]).size >= skipped {
+  earlier = questions_in(requests[..at], skipped, skips_bad)
+  is_owed = skips_bad or events_in(requests[..at]).size >= skipped
+  if last is :left_out(_, _, true) or (last is :score(_) and is_owed) {
     earlier + [at]
   } else {
     earlier
@@ -57,7 +59,7 @@ spec fn questions_in(requests: [Request], skipped: Int) -> [Int] {
 }
 
 // It takes the store, whose model only has events once they're saved, and not just any model.
-// A bad question has no features.
+// A question that's bad, or that's passed over, has no features.
 fn answer(store: Store, features: [Feature]?) {
   claim if succeeds {
     if features is some(asked) {
@@ -75,6 +77,7 @@ fn answer(store: Store, features: [Feature]?) {
 fn handle_requests(
   edit store: Store,
   take requests: List<Request>,
+  skips_bad: Bool,
   edit to_skip: EventCount,
   edit counter: Counter,
 ) {
@@ -83,7 +86,7 @@ fn handle_requests(
   spec start = old store.model
   spec skipped = old to_skip
   spec first = (old counter).count()
-  spec questions = questions_in(given, skipped)
+  spec questions = questions_in(given, skipped, skips_bad)
   claim if succeeds {
     identical(store.model, model_after(start, given, skipped))
       and to_skip == max(skipped - events_in(given).size, 0)
@@ -105,7 +108,7 @@ fn handle_requests(
   // Each question is answered in its turn, when just the events before it have been saved.
   claim before answer(current, features) {
     questions.get(answer.calls.size) is some(at)
-      and (if given[at] is :score(asked) {
+      and (if given[at] is :score(asked) and events_in(given[..at]).size >= skipped {
         identical(features, some(asked))
       } else {
         features is none
@@ -119,7 +122,7 @@ fn handle_requests(
   for at, request in take requests {
     invariant to_skip == max(skipped - events_in(given[..at]).size, 0)
     invariant identical(trained_on(store.model, batch), model_after(start, given[..at], skipped))
-    invariant answer.calls.size == questions_in(given[..at], skipped).size
+    invariant answer.calls.size == questions_in(given[..at], skipped, skips_bad).size
 
     // The counter runs ahead of the store's tally, as the batch does of its model.
     invariant counter.count() == count_after(first, given[..at], skipped)
@@ -134,17 +137,16 @@ fn handle_requests(
       }
 
       // While events are being skipped, the model is further on than the one that was asked.
-      :score(features) => if to_skip == 0 {
-        proof questions_stay(given, at + 1, skipped)
+      :score(features) => if to_skip == 0 or skips_bad {
+        proof questions_stay(given, at + 1, skipped, skips_bad)
         store.learn(replace(edit batch, []), counter.tally)
-        answer(store, features)
+        answer(store, if to_skip == 0 { some(features) } else { none })
       }
       :left_out(number, field, is_question) => {
         messages.print(BadLine { number, reason: :field(field) }.message())
-        if to_skip > 0 { continue }
-        counter.pass_bad_line()
+        if to_skip == 0 { counter.pass_bad_line() }
         if is_question {
-          proof questions_stay(given, at + 1, skipped)
+          proof questions_stay(given, at + 1, skipped, skips_bad)
           store.learn(replace(edit batch, []), counter.tally)
           answer(store, none)
         }
@@ -179,8 +181,9 @@ fn handle_lines(
   // All of those lines are handled, just once, even if they're only questions and change no weight.
   claim never uses Stdout except [handle_requests]
   claim handle_requests.calls.size == 1
-  claim before handle_requests(current, given, skipped, counting) {
+  claim before handle_requests(current, given, is_skipping, skipped, counting) {
     identical(current.model, old store.model)
+      and is_skipping == skips_bad
       and skipped == old to_skip
       and counting == old counter
       and given.size <= lines.size
@@ -206,8 +209,9 @@ fn handle_lines(
 
   Parsed { requests, bad } = parse_lines(lines, skips_bad)
   spec handled = requests
-  handle_requests(edit store, requests, edit to_skip, edit counter)
+  handle_requests(edit store, requests, skips_bad, edit to_skip, edit counter)
   if bad is some(line) { fail line }
+  proof every_question_is_owed(handled, lines, old to_skip, skips_bad)
   proof_only(handled)
 }
 

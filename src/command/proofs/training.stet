@@ -1,12 +1,24 @@
 // Lemmas for the claims about training.
 part of training
 
-proof fn questions_stay(requests: [Request], count: Int, skipped: Int) {
+proof fn questions_stay(requests: [Request], count: Int, skipped: Int, skips_bad: Bool) {
   require 0 <= count <= requests.size
-  claim questions_in(requests[..count], skipped).is_prefix_of(questions_in(requests, skipped))
+  claim questions_in(requests[..count], skipped, skips_bad)
+    .is_prefix_of(questions_in(requests, skipped, skips_bad))
 
   if count < requests.size {
-    questions_stay(requests[..requests.size - 1], count, skipped)
+    questions_stay(requests[..requests.size - 1], count, skipped, skips_bad)
+  }
+}
+
+proof fn every_question_is_owed(requests: [Request], lines: [Line], skipped: Int, skips_bad: Bool) {
+  require are_requests_of(requests, lines, skips_bad)
+  claim if skips_bad {
+    questions_in(requests, skipped, skips_bad).size == lines.count(line => is_asking(line))
+  }
+
+  if lines.size > 0 {
+    every_question_is_owed(requests[..lines.size - 1], lines[..lines.size - 1], skipped, skips_bad)
   }
 }
 
