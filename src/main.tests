@@ -1109,3 +1109,11 @@ test "with --skip-bad, a question that's left out or passed over gets none" with
         + "measured 3\nloss 0.742609\nrecent-loss 0.742609\nbaseline-loss 0.636514\nbad-lines 2\n"
   })
 }
+
+test "init makes a model in a folder that has one called from" with scenarios {
+  with_tool(() => {
+    _ = output_of("init spam/from")
+    _ = output_of("init spam")
+    expect event_count("spam") == 0
+  })
+}
