@@ -1117,3 +1117,62 @@ test "init makes a model in a folder that has one called from" with scenarios {
     expect event_count("spam") == 0
   })
 }
+
+fn files_of(folder: Str) -> List<List<u8>?> {
+  [read_file_bytes("{folder}/model.0"), read_file_bytes("{folder}/model.1")]
+}
+
+// The names are those that the log library looks for when it makes a log, and an ordinary one.
+test "a model inside a folder makes no difference to init, and is left alone" with scenarios {
+  set_time_limit(120s)
+  name = each(
+    "subject",
+    "from",
+    "from/from",
+    "from/store/begun",
+    "store~",
+    "model~.0",
+    "model~.1",
+    "model.end",
+    "model.through",
+  )
+  folder = each("spam", "spam/", "./spam", "/here/spam", ".", "from")
+  was_interrupted = each(false, true)
+  inner = "{folder.trim_suffix("/")}/{name}"
+  with_tool(() => {
+    _ = output_of("init {inner} --slots 8")
+    _ = output_of("train {inner}", "0 b=1\n")
+    inner_files = files_of(inner)
+    if was_interrupted {
+      for file in ["model.0", "model.1"] { write_file("{folder.trim_suffix("/")}/{file}", "") }
+    }
+
+    for command in ["status", "train"] {
+      expect run_command("{command} {folder}") == CommandResult { exit_code: 3, stderr: no_model }
+    }
+
+    _ = output_of("init {folder} {Kind.plain.options}")
+    _ = output_of("train {folder} --snapshot-bytes 1", long_event(0))
+    expect output_of("weights {folder}") == unbroken_weights([long_event(0)])
+    expect run_command("init {folder}").exit_code == 3
+    expect files_of(inner) == inner_files and event_count(inner) == 1
+  })
+}
+
+test "whatever fails, init beside a model called from makes a whole model or none" with scenarios {
+  with_tool(() => {
+    _ = output_of("init m/from --slots 8")
+    check_all_or_nothing("init m --slots 8", reads: ["status m", "status m/from"])
+  })
+}
+
+test "init says so if a model inside the folder has the name of one of its files" with scenarios {
+  name = each("model.0", "model.1")
+  with_tool(() => {
+    _ = output_of("init m/{name} --slots 8")
+    expect run_command("init m") == CommandResult {
+      exit_code: 3,
+      stderr: "trainer: the folder has a folder called {name}, but a model needs that name for a file\n",
+    }
+  })
+}
