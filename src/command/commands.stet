@@ -83,6 +83,9 @@ fn describe_failure(failure: store.Failure) -> Text {
     :no_model => "there's no model in that folder, so make one with `trainer init`"
     :exists => "there's already a model in that folder"
     :busy => "the model is busy in another process"
+    :name_taken(name) => {
+      "the folder has a folder called {name}, but a model needs that name for a file"
+    }
     :lost_file(name) => {
       "the folder has lost {name}, which may have had the latest events. Restore the folder "
         + "from a backup, or make an empty {name} to go on with what's left"

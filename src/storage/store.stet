@@ -9,6 +9,7 @@ import model/bad_lines { Tally }
 import model/events { Event }
 import model/logistic { Model, Settings, trained_on }
 import server/wal
+import ./new_log { WithoutServerNames }
 import ./own_files { OwnFiles, PlainFs }
 import ./records { Record, Replay, last_tally, replayed }
 
@@ -19,6 +20,7 @@ pub type Failure =
   | no_model
   | exists
   | busy
+  | name_taken(name: Text)
   | lost_file(name: Text)
   | moved_file(name: Text)
   | disk(message: Text)
@@ -32,6 +34,7 @@ fn saving_failure(e: error.Error) -> Failure { :disk("saving failed: {e.operator
 // It's none if there's no such file.
 fn file_size(folder: Path, name: Str) -> Int? {
   stat = io.stat("{folder}/{name}") catch e { fail Failure.disk(e.text()) }
+  if stat?.kind == :folder { fail Failure.name_taken(name) }
   stat?.size
 }
 
@@ -91,7 +94,10 @@ pub fn create(folder: Path, settings: Settings) fails Failure {
   }
 
   check_no_file_is_lost(folder)
-  var (log, replay) = open_log(folder)
+  var (log, replay) = with Fs = PlainFs {}, Disk = WithoutServerNames { folder } {
+    open_log(folder)
+  }
+
   if replay.model is not none { fail Failure.exists }
   log.append(records.snapshot_record(Model.new(settings), Tally {})) catch e {
     fail saving_failure(e)
