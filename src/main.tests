@@ -348,8 +348,9 @@ fn train_past_a_snapshot() -> List<u8> {
 fn lost_file(name: Str) -> CommandResult {
   CommandResult {
     exit_code: 3,
-    stderr: "trainer: the folder has lost {name}, which may have had the latest events. Restore "
-      + "the folder from a backup, or make an empty {name} to go on with what's left\n",
+    stderr: "trainer: the folder has lost {name}, which may have had the latest events. You can "
+      + "make an empty {name} to go on with what's left, but that works only if the other file "
+      + "holds the model. Otherwise you need to restore the folder from a backup\n",
   }
 }
 
