@@ -77,6 +77,6 @@
   loss could still take away.
 - A log that has been cut short opens with the events before the cut, and no warning. If the cut is in
   the record that `init` wrote, there's no model, and `init` makes a new one.
-- Every command refuses a folder that has lost one of its two files, and names the file. To go on with
-  what's left, make an empty file of that name. If the lost file had the only model, the folder is
-  then refused as damaged.
+- Every command refuses a folder that has lost one of its two files, and names the file. An empty file
+  of that name stands in for it only if the other holds the model. Otherwise the folder is then refused
+  as damaged, and needs a backup.

@@ -87,8 +87,9 @@ fn describe_failure(failure: store.Failure) -> Text {
       "the folder has a folder called {name}, but a model needs that name for a file"
     }
     :lost_file(name) => {
-      "the folder has lost {name}, which may have had the latest events. Restore the folder "
-        + "from a backup, or make an empty {name} to go on with what's left"
+      "the folder has lost {name}, which may have had the latest events. You can make an empty "
+        + "{name} to go on with what's left, but that works only if the other file holds the "
+        + "model. Otherwise you need to restore the folder from a backup"
     }
     :moved_file(name) => {
       "training stopped, because {name} or its folder was renamed, removed or replaced"
