@@ -25,10 +25,7 @@ fn output_of(arguments: Str, input: Str = "") -> Text {
 
 test "a model keeps its settings" with scenarios {
   with_tool(() => {
-    expect run_command("init m") == CommandResult {
-      stderr: "journal: model wasn't in m, so a new empty one was created there\n",
-    }
-
+    expect run_command("init m") == CommandResult {}
     expect output_of("status m")
       == "events 0\nslots 262144\nrate 0.1\ndecay 1000\ncurrent-rate 0.1\nmethod plain\n{unmeasured}"
     expect output_of("init n --slots 10 --rate 2 --decay 5") == ""
