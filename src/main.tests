@@ -654,7 +654,7 @@ test "whatever fails in init, the commands agree on whether there's a model" wit
         expect result.exit_code == 3 and result.stderr.ends_with(no_model)
       }
 
-      expect run_command("init m --slots 8").exit_code == 0
+      expect run_command("init m --slots 8") == CommandResult {}
     }
   })
 }
@@ -1172,5 +1172,27 @@ test "init says so if a model inside the folder has the name of one of its files
       exit_code: 3,
       stderr: "trainer: the folder has a folder called {name}, but a model needs that name for a file\n",
     }
+  })
+}
+
+test "init prints nothing if it succeeds, wherever an earlier one was cut short" with scenarios {
+  size = each(15..195)  // These are the bytes of the record that init writes.
+  with_tool(() => {
+    _ = output_of("init m --slots 8")
+    log = read_file_bytes("m/model.0") else panic("init made it")
+    write_file("m/model.0", log[..size])
+    expect run_command("init m --slots 8") == CommandResult {}
+  })
+}
+
+// No later command would say so, as the bytes have gone by then.
+test "an init that's refused still says what it removed from the log" with scenarios {
+  with_model(() => {
+    _ = output_of("train m", long_event(0))
+    log = read_file_bytes("m/model.0") else panic("init made it")
+    write_file("m/model.0", log[..500])
+    result = run_command("init m")
+    expect result.exit_code == 3 and result.stderr.starts_with("journal: ")
+    expect result.stderr.ends_with("\ntrainer: there's already a model in that folder\n")
   })
 }
