@@ -1,5 +1,5 @@
-// What the log library is shown while init opens a log.
-import system { At, Disk, FileAccess, OpenMode }
+// The disk and the standard error that the log library is given while init makes a model.
+import system { At, Disk, FileAccess, LogRecord, OpenMode }
 
 // The library won't make a log in a folder that has one of these, which it takes for what's left of
 // a server's unfinished move or restore. Here they're the user's own, such as another model.
@@ -26,4 +26,20 @@ pub WithoutServerNames is Disk {
   forward create_to_replace, publish, copy_range, read_at, read_at_yielding, write_at, sync
   forward sync_yielding, resize, reserve, truncate_and_reopen, size, stat_file, lock, is_locked
   forward sync_parent, unlink, keep_open, free_space, close, real_path
+}
+
+// Holds back the library's notes, which are no news if init goes on to make a model.
+pub type HeldNotes { lines: List<LogLine> = [] }
+
+pub fn HeldNotes.new() -> HeldNotes { HeldNotes {} }
+
+pub HeldNotes is Log {
+  fn line(edit self, s: LogLine) { @lines.push(s) }
+  fn record(edit self, r: LogRecord) { @lines.push(r.text()) }
+
+  forward is_enabled
+}
+
+pub fn HeldNotes.print(self) {
+  for line in @lines { Log.line(line) }
 }

@@ -9,7 +9,7 @@ import model/bad_lines { Tally }
 import model/events { Event }
 import model/logistic { Model, Settings, trained_on }
 import server/wal
-import ./new_log { WithoutServerNames }
+import ./new_log { HeldNotes, WithoutServerNames }
 import ./own_files { OwnFiles, PlainFs }
 import ./records { Record, Replay, last_tally, replayed }
 
@@ -94,13 +94,16 @@ pub fn create(folder: Path, settings: Settings) fails Failure {
   }
 
   check_no_file_is_lost(folder)
-  var (log, replay) = with Fs = PlainFs {}, Disk = WithoutServerNames { folder } {
-    open_log(folder)
-  }
-
-  if replay.model is not none { fail Failure.exists }
-  log.append(records.snapshot_record(Model.new(settings), Tally {})) catch e {
-    fail saving_failure(e)
+  var notes = HeldNotes()
+  with Log = edit notes, Fs = PlainFs {}, Disk = WithoutServerNames { folder } {
+    var (log, replay) = open_log(folder)
+    if replay.model is not none { fail Failure.exists }
+    log.append(records.snapshot_record(Model.new(settings), Tally {})) catch e {
+      fail saving_failure(e)
+    }
+  } catch failure {
+    notes.print()
+    fail failure
   }
 }
 
