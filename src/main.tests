@@ -1196,3 +1196,17 @@ test "an init that's refused still says what it removed from the log" with scena
     expect result.stderr.ends_with("\ntrainer: there's already a model in that folder\n")
   })
 }
+
+test "every command says so if the model's path isn't a folder" with scenarios {
+  command = each("init", "status", "weights", "score", "train")
+  path = each("plain", "plain/", "plain/m")
+  with_tool(() => {
+    write_file("plain", "mine")
+    expect run_command("{command} {path}") == CommandResult {
+      exit_code: 3,
+      stderr: "trainer: that path isn't a folder, since it's a file or leads through one\n",
+    }
+
+    expect read_file_bytes("plain") == "mine".bytes
+  })
+}
