@@ -80,6 +80,7 @@ fn dispatch(command: Command) {
 
 fn describe_failure(failure: store.Failure) -> Text {
   match failure {
+    :not_folder => "that path isn't a folder, since it's a file or leads through one"
     :no_model => "there's no model in that folder, so make one with `trainer init`"
     :exists => "there's already a model in that folder"
     :busy => "the model is busy in another process"

@@ -17,6 +17,7 @@ const log_name = "model"
 const log_files: List<Text> = ["{log_name}.0", "{log_name}.1"]
 
 pub type Failure =
+  | not_folder
   | no_model
   | exists
   | busy
@@ -36,6 +37,14 @@ fn file_size(folder: Path, name: Str) -> Int? {
   stat = io.stat("{folder}/{name}") catch e { fail Failure.disk(e.text()) }
   if stat?.kind == :folder { fail Failure.name_taken(name) }
   stat?.size
+}
+
+// A folder that can't be opened for another reason, as when it's missing, is left to the log.
+fn check_is_not_a_file(folder: Path) {
+  _ = io.Folder.open_to_read(folder) catch e {
+    if e.reason is :not_folder { fail Failure.not_folder }
+    return
+  }
 }
 
 // The log makes both of its files before it writes to either. If one has gone, opening the log
@@ -93,6 +102,7 @@ pub fn create(folder: Path, settings: Settings) fails Failure {
     failure is not :no_model and (wal.BlockingLog.append never called or failure is :disk(_))
   }
 
+  check_is_not_a_file(folder)
   check_no_file_is_lost(folder)
   var notes = HeldNotes()
   with Log = edit notes, Fs = PlainFs {}, Disk = WithoutServerNames { folder } {
@@ -132,6 +142,7 @@ pub fn load(folder: Path) -> Loaded fails Failure {
       and result.tally == last_tally(found.log)
   }
 
+  check_is_not_a_file(folder)
   check_no_file_is_lost(folder)
   replay = backoff.retry(
     () => read_log(folder),
@@ -170,10 +181,12 @@ pub fn open(folder: Path, snapshot_bytes: Int) -> Store fails Failure {
   claim if succeeds { last wal.BlockingLog.repair returned true }
   claim never uses files except [files.read, wal.open_blocking, wal.BlockingLog.repair]
 
+  check_is_not_a_file(folder)
+  check_no_file_is_lost(folder)
+
   // Opening a log creates it, which a mistyped folder mustn't do.
   if log_files.all(name => (file_size(folder, name) else 0) == 0) { fail Failure.no_model }
 
-  check_no_file_is_lost(folder)
   var files = OwnFiles(folder, log_files)
 
   // After a crash, opening and repairing copy the log from one file to the other.
