@@ -1210,3 +1210,27 @@ test "every command says so if the model's path isn't a folder" with scenarios {
     expect read_file_bytes("plain") == "mine".bytes
   })
 }
+
+test "an input file that shrinks is said to have changed" with scenarios {
+  command = each("train", "score")
+  operation = each(1..=most_operations)
+  with_model(() => {
+    write_file("input", "\n".repeat(5000))
+    (result, _) = sim.pause_at_file_operation(
+      operation,
+      1m,
+      () => run_command("{command} m input"),
+      _ => main_host().run_function(() => {
+        io.open_to_write("input").resize(1) catch _ { panic("it can be cut") }
+      }),
+    )
+
+    // It can only finish if the file was cut before it was opened, or after it had been read.
+    if result.exit_code == 0 {
+      expect result.stdout.lines().size is 0 | 1 | 5000
+    } else {
+      expect (result.exit_code, result.stderr)
+        == (2, "trainer: \"input\": the file changed while it was read\n")
+    }
+  })
+}
