@@ -99,6 +99,11 @@ fn describe_failure(failure: store.Failure) -> Text {
   }
 }
 
+fn describe_io_failure(failure: io.Error) -> Text {
+  if failure.reason is not :changed { return failure.text() }
+  "\"{failure.path}\": the file changed while it was read"
+}
+
 fn report(exit_code: u8, message: Str) -> u8 {
   messages.print(message)
   exit_code
@@ -109,7 +114,7 @@ pub fn run(command: Command) -> u8 {
     return match e {
       BadLine(line) => report(1, line.message())
       training.Gap(gap) => report(2, "--after is {gap.after}, but the model is only at {gap.known}")
-      io.Error(failure) => report(2, failure.text())
+      io.Error(failure) => report(2, describe_io_failure(failure))
       store.Failure(failure) => report(3, describe_failure(failure))
     }
   }

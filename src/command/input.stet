@@ -165,7 +165,12 @@ pub fn LineReader.next_group(edit self) -> List<Line> fails io.Error {
     }
   }
 
-  size = @reader.fill(1)
+  // The reader calls a file busy if it has shrunk.
+  size = @reader.fill(1) catch e {
+    has_shrunk = e.reason is :busy and @reader.size() is not none
+    fail if has_shrunk { io.Error { ..e, reason: :changed } } else { e }
+  }
+
   group = if size == 0 { @splitter.finish() } else { @splitter.push(@reader.buffered()) }
   @reader.skip(size)
   @has_ended = size == 0
