@@ -1234,3 +1234,12 @@ test "an input file that shrinks is said to have changed" with scenarios {
     }
   })
 }
+
+test "a long bad field is cut short in its message" with scenarios {
+  (command, label) = each(("score m", "a=1"), ("train m", "1"), ("train m --skip-bad", "1"))
+  with_model(() => {
+    result = run_command(command, input: "{label} price={"x".repeat(1_000_000)}\n")
+    expect result.stderr.lines()[0]
+      == "trainer: line 1, field 2 \"price={"x".repeat(194)}...\": {bad_value}"
+  })
+}
