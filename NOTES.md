@@ -47,6 +47,7 @@
   snapshot of. It exits with 3.
 - A build from before `--skip-bad` can't open a model that has counted a bad line. It exits with 3.
 - Fields are counted from 1, and the label or the `?` is the first.
+- A message shows at most the first 200 bytes of a bad field, never half a letter, and then `...`.
 - `train` skips a blank line. `score` answers it from the bias alone, so answers line up with lines.
 - Lines may end in CR LF, and any byte-order marks at the start of a line are dropped. Anywhere else,
   even after a space, a mark is part of its field.

@@ -9,10 +9,17 @@ pub data Line { number: Int, text: List<u8>, has_newline: Bool }
 pub type Reason = field(BadField) | no_newline
 pub data BadLine { number: Int, reason: Reason }
 
+const max_shown_bytes = 200
+
+fn shown_text(field: [u8]) -> Text {
+  if field.size <= max_shown_bytes { return field.utf8_lossy() }
+  "{field[..max_shown_bytes].trim_partial_char().utf8_lossy()}..."
+}
+
 pub fn BadLine.message(self) -> Text {
   match @reason {
     :field(field) => {
-      shown = field.text.utf8_lossy()
+      shown = shown_text(field.text)
       "line {@number}, field {field.number} \"{shown}\": {field.problem.message}"
     }
     :no_newline => "line {@number} has no newline, so it may have been cut short"
