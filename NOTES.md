@@ -1,13 +1,7 @@
 # Notes
 
 ## Open questions
-- Should `--after` be able to say how many bad lines came before an input? It only counts events, so
-  `bad-lines` can be off when `--after` is the model's own count, and the input begins with bad lines:
-  - If the run before it had bad lines and no event, they're taken for that run's, as they would
-    be after a crash. So if it's really a new input, up to that many aren't counted. Leaving out
-    `--after` for a new input avoids that, unless the run is killed before it has begun to read.
-  - Otherwise they're taken as new. So if a feed is cut just after its last saved event, and not
-    given again from its start, the bad lines that had been counted after that event count twice.
+None.
 
 ## What must always hold
 1. After a crash, my weights, and everything else that `status` and `weights` print, are bit for bit
@@ -17,8 +11,8 @@
    `train` never confirms, in either way, an event that it saved outside the model's own two files.
 4. A feature's name always gets the same slot, and that slot is in the table.
 5. A line gives its label with all of its features, or an error that names its first bad field.
-6. No event can ruin my model. However huge or tiny its values are, the weights and the losses stay
-   finite, and a score is between 0 and 1.
+6. However huge or tiny an event's values are, the weights and the losses stay finite, and a score
+   is from 0 to 1.
 7. Units don't matter to an adaptive model. If I double every value in a slot, in training and in
    scoring and within the limit, every score keeps its bits.
 8. A line that's left out teaches nothing. The weights, the losses and the scores are those that the
@@ -33,10 +27,9 @@
   `country:NZ=1`.
 - A value is read as the nearest 64-bit float, and that's what rule 7 doubles. Below about 2.2e-308,
   doubling its digits may not double it: 3e-324 and 6e-324 are the same value.
-- The hash's key is fixed, so two models that learn the same events agree, and anyone can find names
-  that share a slot.
+- The hash's key is fixed, so two models that learn the same events agree.
 - The bias is kept apart from the table, so no name shares it.
-- A model's settings never change, and `init` never replaces a model.
+- A model's settings never change, and `init` never replaces a model. It prints nothing if it succeeds.
 - `init --adaptive` refuses `--decay` even with its default value, and then makes nothing.
 - An adaptive model adds up a line's slots in the order that the line first names them. The order can
   change the last bits of a score.
@@ -51,13 +44,14 @@
 - `train` skips a blank line. `score` answers it from the bias alone, so answers line up with lines.
 - Lines may end in CR LF, and any byte-order marks at the start of a line are dropped. Anywhere else,
   even after a space, a mark is part of its field.
-- A file that grows is only read as far as it went when the command started.
+- A file that grows is only read as far as it went when the command started. One that shrinks
+  stops the command, with exit 2.
 - Without `--skip-bad`, a bad line stops `train`, with the events before it saved. It stops `score`
   too, once the lines before it are answered.
 - `none` is an answer like any other, so the events before it are saved first, and so is its count.
-- `?a=1` has a bad label, so it's never scored. A last line with no newline gets no answer.
+- A question that's the last line, and has no newline, gets no answer.
 - `train` refuses a last line with no newline, since a feeder that's killed can leave `1 a=0.2` of
-  `1 a=0.25 b=1`. `score` accepts it, as it saves nothing.
+  `1 a=0.25 b=1`.
 - Questions share no sync. No event after a `?` is saved until that has been answered, so a resumed
   run misses no answer.
 - A second `train` on a model is refused as busy while the first is running.
@@ -67,17 +61,12 @@
   file in use at the moment that a snapshot in it is complete.
 - Writing over the spare in place, as a plain `cp` does, only stops `train` if that changes its size
   between two saves.
-- `--after` only counts events. With the wrong file or count, or another `train` in between, it skips
-  events that were never learned, and exits with 0.
-- `--after` passes over the questions among the events that it skips. With `--skip-bad` each gets
-  `none`, and without it they get no answer.
 - `--after` refuses a count that the model hasn't reached.
 - By rule 1, a resumed run doesn't count a bad line again. It passes over those among the events that
   it skips, and those that were counted after the last saved event. Each still gets its message.
 - `status`, `score` and `weights` may see events that are written but not yet synced, which a power
   loss could still take away.
-- A log that has been cut short opens with the events before the cut, and no warning. If the cut is in
-  the record that `init` wrote, there's no model, and `init` makes a new one.
+- If a log is cut short in the record that `init` wrote, there's no model, and `init` makes a new one.
 - Every command refuses a folder that has lost one of its two files, and names the file. An empty file
   of that name stands in for it only if the other holds the model. Otherwise the folder is then refused
   as damaged, and needs a backup.

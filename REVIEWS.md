@@ -1,4 +1,6 @@
 # Reviews
+The bugs in these two reviews have been fixed, and their questions are settled. README.md has the
+limits that remain.
 
 ## 2027-01-07, of 46bc5f9 (issue 17)
 One bug was found. It needs someone to move one of a model's files while `train` is running.
