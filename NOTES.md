@@ -29,7 +29,8 @@ None.
   doubling its digits may not double it: 3e-324 and 6e-324 are the same value.
 - The hash's key is fixed, so two models that learn the same events agree.
 - The bias is kept apart from the table, so no name shares it.
-- A model's settings never change, and `init` never replaces a model. It prints nothing if it succeeds.
+- A model's settings never change, and `init` never replaces a model.
+- `init` prints nothing if it succeeds.
 - `init --adaptive` refuses `--decay` even with its default value, and then makes nothing.
 - An adaptive model adds up a line's slots in the order that the line first names them. The order can
   change the last bits of a score.
