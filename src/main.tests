@@ -1,27 +1,20 @@
 // These tests run the real main on a simulated machine.
 import io
-import model/events { parse_labeled }
-import model/hashing { slot_of }
-import model/logistic { Model, Settings }
-import server/scenarios {
-  CommandResult, check_all_or_nothing, check_concurrent, kill, main_host, power_loss,
-  read_file_bytes, remove_file, run_command, set_disk_fault, start_command, wait, write_file,
-}
 import sim
+import model/hashing { slot_of }
+import server/scenarios {
+  CommandResult, check_all_or_nothing, check_concurrent, main_host, power_loss, read_file_bytes,
+  remove_file, run_command, set_disk_fault, start_command, wait, write_file,
+}
+import ./tests/helpers {
+  Kind, bad_line_count, contents_of, event_count, kill_a_trainer_in_a_sync, long_event, lost_file,
+  most_operations, no_losses, no_model, output_of, report_of, small_decay, small_rate, small_slots,
+  train_past_a_snapshot, unbroken_weights, with_model, with_model_of,
+}
 
-const no_model = "trainer: there's no model in that folder, so make one with `trainer init`\n"
-
-const no_losses = "measured 0\nloss none\nrecent-loss none\nbaseline-loss none\n"
 const unmeasured = "{no_losses}bad-lines 0\n"
 
-fn with_tool(scene: fn()) { scenarios.run(main, autostart: false, scene) }
-
-// Runs a command that has to succeed, and returns what it printed.
-fn output_of(arguments: Str, input: Str = "") -> Text {
-  result = run_command(arguments, input: input)
-  expect result.exit_code == 0
-  result.stdout
-}
+pub fn with_tool(scene: fn()) { scenarios.run(main, autostart: false, scene) }
 
 test "a model keeps its settings" with scenarios {
   with_tool(() => {
@@ -60,29 +53,6 @@ test "of two inits at once, one wins" with scenarios {
   with_tool(() => {
     check_concurrent("init m --slots 8", "init m --slots 9", reads: ["status m"], busy: ["busy"])
   })
-}
-
-table Kind | options: Str {
-  plain    | "--slots 16 --rate 0.5 --decay 3"
-  adaptive | "--slots 16 --rate 0.5 --adaptive"
-}
-
-// Runs a test on a machine that has a small, new model in m.
-fn with_model_of(kind: Kind, scene: fn()) {
-  with_tool(() => {
-    _ = output_of("init m {kind.options}")
-    scene()
-  })
-}
-
-fn with_model(scene: fn()) { with_model_of(:plain, scene) }
-
-// All that can be seen of a model.
-fn report_of(folder: Str) -> Text { output_of("status {folder}") + output_of("weights {folder}") }
-
-fn event_count(folder: Str = "m") -> Int {
-  count = output_of("status {folder}").lines()[0].trim_prefix("events ").to_int()
-  count else panic("status begins with the count")
 }
 
 test "training adds to a model, from a pipe or a file" with scenarios {
@@ -208,26 +178,9 @@ test "--after skips what has been learned, and refuses a gap" with scenarios {
   })
 }
 
-// What `weights m` should print after these lines, worked out in memory with no log.
-fn unbroken_weights(lines: [Text]) -> Text {
-  var model = Model.new(Settings { slots: 16, rate: 0.5, method: :plain(3) })
-  model.learn_all(lines.map(line => parse_labeled(line)))
-
-  var printed = "bias {model.bias}\n"
-  for slot, weight in model.weights {
-    if weight != 0.0 { printed.add("{slot} {weight}\n") }
-  }
-
-  printed
-}
-
-// The long names make the log outgrow the last snapshot, so that another is due.
-fn long_event(i: Int) -> Text { "{i % 2} a=0.{i}7 b{i}=-1.3 {"c".repeat(400)}=0.1\n" }
-
 // The other file has only a header.
 fn log_in_use() -> Text {
-  size_of_first = read_file_bytes("m/model.0")?.size else panic("init made it")
-  if size_of_first > 64 { "m/model.0" } else { "m/model.1" }
+  if contents_of("m/model.0").size > 64 { "m/model.0" } else { "m/model.1" }
 }
 
 test "whatever fails, an event is learned whole or not at all" with scenarios {
@@ -279,7 +232,7 @@ test "whatever fails, status and weights print what an unbroken run leaves" with
   with_model_of(kind, () => {
     _ = simulate(() => run_command("train m --snapshot-bytes 1", input: lines.join("?\n")))
     power_loss()
-    _ = output_of("init unbroken {kind.options}")
+    _ = output_of("init unbroken {kind.options()}")
     _ = output_of("train unbroken", lines[..event_count()].join(""))
     expect report_of("m") == report_of("unbroken")
 
@@ -330,25 +283,6 @@ test "whatever fails, an answer means that the events before it are saved" with 
     power_loss()
     expect event_count() >= result.stdout.lines().size
   })
-}
-
-// Leaves three events in m, of which a snapshot has moved two from model.0 to model.1. Returns what
-// model.0 held before that.
-fn train_past_a_snapshot() -> List<u8> {
-  _ = output_of("train m", long_event(0))
-  old_log = read_file_bytes("m/model.0") else panic("init made it")
-  _ = output_of("train m --snapshot-bytes 1", long_event(1))
-  _ = output_of("train m", long_event(2))
-  old_log
-}
-
-fn lost_file(name: Str) -> CommandResult {
-  CommandResult {
-    exit_code: 3,
-    stderr: "trainer: the folder has lost {name}, which may have had the latest events. You can "
-      + "make an empty {name} to go on with what's left, but that works only if the other file "
-      + "holds the model. Otherwise you need to restore the folder from a backup\n",
-  }
 }
 
 test "every command says which file a folder has lost, and changes nothing" with scenarios {
@@ -418,19 +352,19 @@ type SlowModel {
   count: Int = 0,
   bias: F64 = 0.0,
   bias_sum: F64 = 0.0,
-  weights: [F64; 16] = [0.0; 16],
-  scales: [F64; 16] = [0.0; 16],
-  sums: [F64; 16] = [0.0; 16],
+  weights: [F64; small_slots] = [0.0; small_slots],
+  scales: [F64; small_slots] = [0.0; small_slots],
+  sums: [F64; small_slots] = [0.0; small_slots],
   outcomes: List<(F64, Bool)> = [],  // each event's score and label
   bad_lines: Int = 0,
 }
 
 // A plain model's slots and values, or an adaptive model's slots and their x.
 fn SlowModel.inputs(self, terms: [Term]) -> List<(Int, F64)> {
-  values = terms.map(term => (Int(slot_of(term.word.name, 16)), F64(term.value) / 64.0))
+  values = terms.map(term => (Int(slot_of(term.word.name, small_slots)), F64(term.value) / 64.0))
   if @kind is :plain { return values }
 
-  var xs = [0.0; 16], slots = List<Int>()
+  var xs = [0.0; small_slots], slots = List<Int>()
   for (slot, value) in values {
     xs[slot] += value
     slots.push_unique(slot)
@@ -453,18 +387,18 @@ fn SlowModel.learn(edit self, is_positive: Bool, terms: [Term]) {
   error = F64(Int(is_positive)) - @score(terms)
   match @kind {
     :plain => {
-      step = 0.5 / (1.0 + F64(@count) / 3.0).sqrt() * error
+      step = small_rate / (1.0 + F64(@count) / F64(small_decay)).sqrt() * error
       @bias += step
       for (slot, value) in @inputs(terms) { @weights[slot] += step * value }
     }
     :adaptive => {
       @bias_sum += error * error
-      @bias += 0.5 * error / (1.0 + @bias_sum).sqrt()
+      @bias += small_rate * error / (1.0 + @bias_sum).sqrt()
       for (slot, x) in @inputs(terms) {
         @scales[slot] = max(@scales[slot], x.abs())
         d = error * (x / @scales[slot])
         @sums[slot] += d * d
-        @weights[slot] += 0.5 * d / (1.0 + @sums[slot]).sqrt()
+        @weights[slot] += small_rate * d / (1.0 + @sums[slot]).sqrt()
       }
     }
   }
@@ -615,18 +549,6 @@ test "whatever fails while a crash is being recovered from, nothing saved is los
   })
 }
 
-// Leaves long_event(0) saved, and long_event(1) written but not synced.
-fn kill_a_trainer_in_a_sync() {
-  trainer = start_command("train m")
-  trainer.type_text(long_event(0))
-  wait(1s)
-  set_disk_fault(:slow(10s))
-  trainer.type_text(long_event(1))
-  wait(1s)
-  kill()
-  set_disk_fault(:ok)
-}
-
 test "with no room to recover from a crash, train answers nothing and loses nothing"
     with scenarios {
   with_model(() => {
@@ -689,7 +611,7 @@ test "whatever fails, a run and its resumption give every answer between them" w
   set_time_limit(120s)
   input = "? a=1\n1 a=1\n? a=1\n1 a=1\n? a=1\n"
   with_model(() => {
-    _ = output_of("init unbroken --slots 16 --rate 0.5 --decay 3")
+    _ = output_of("init unbroken {Kind.plain.options()}")
     answers = output_of("train unbroken", input).lines().map(line => "{line}\n")
 
     first = simulate(() => run_command("train m", input: input)).stdout
@@ -720,7 +642,7 @@ test "status measures each event once, and no question, bad line or skipped even
 
 test "an adaptive model learns from raw values" with scenarios {
   with_tool(() => {
-    expect output_of("init m --adaptive --slots 16 --rate 0.5") == ""
+    expect output_of("init m {Kind.adaptive.options()}") == ""
     expect output_of(
       "train m",
       "? price=200\n1 price=200 ad=1\n? price=50\n0 price=150 price=250 lunch=0\n\n1 ad=-2\n? ad=1\n",
@@ -759,11 +681,6 @@ test "weights lists an adaptive slot that has a scale, even if its weight is zer
     _ = output_of("train m", "1\n1 a=-3\n")
     expect output_of("weights m").lines()[1..] == ["10 0 3"]
   })
-}
-
-fn bad_line_count() -> Int {
-  count = output_of("status m").lines().last()?.trim_prefix("bad-lines ").to_int()
-  count else panic("status ends with the count")
 }
 
 const bad_value = "the value must be a number from -1e20 to 1e20"
@@ -949,7 +866,7 @@ test "whatever fails, a run with bad lines and its resumption are like an unbrok
     power_loss()
     (events, bad) = (event_count() - 1, bad_line_count() - 1)
     if first.exit_code == 0 { expect (events, bad) == (2, 4) }
-    _ = output_of("init unbroken {kind.options}")
+    _ = output_of("init unbroken {kind.options()}")
     _ = output_of("train unbroken --skip-bad", earlier + lines[..events + bad].join(""))
     expect report_of("m") == report_of("unbroken")
 
@@ -998,7 +915,7 @@ type Move = renamed | removed | replaced | replaced_and_kept
 
 // The replacement is a copy, so only the file's identity shows that it isn't the same one.
 fn move_file(name: Str, move: Move) {
-  contents = read_file_bytes("m/{name}") else panic("it's there")
+  contents = contents_of("m/{name}")
   if move is :renamed | :replaced_and_kept {
     rename("m/{name}", "m/{name}~")
   } else {
@@ -1010,11 +927,9 @@ fn move_file(name: Str, move: Move) {
 
 // A file is spare until a snapshot in it is complete, and that takes the dashes out of its header.
 fn is_spare(path: Str) -> Bool {
-  contents = read_file_bytes(path) else panic("it's there")
+  contents = contents_of(path)
   contents.is_empty() or contents.starts_with("\n-")
 }
-
-const most_operations = 260
 
 // Each save here takes a snapshot, and after a crash, so does opening the model.
 test "whenever a file is moved, train confirms only what's in the folder" with scenarios {
@@ -1034,9 +949,7 @@ test "whenever a file is moved, train confirms only what's in the folder" with s
       1m,
       () => run_command("train m --snapshot-bytes 1", input: "?\n{lines[2]}?\n{lines[3]}"),
       _ => {
-        for file in ["model.0", "model.1"] {
-          write_file("before/{file}", read_file_bytes("m/{file}") else panic("it's there"))
-        }
+        for file in ["model.0", "model.1"] { write_file("before/{file}", contents_of("m/{file}")) }
 
         was_spare = is_spare("m/{name}")
         move_file(name, move)
@@ -1149,7 +1062,7 @@ test "a model inside a folder makes no difference to init, and is left alone" wi
       expect run_command("{command} {folder}") == CommandResult { exit_code: 3, stderr: no_model }
     }
 
-    _ = output_of("init {folder} {Kind.plain.options}")
+    _ = output_of("init {folder} {Kind.plain.options()}")
     _ = output_of("train {folder} --snapshot-bytes 1", long_event(0))
     expect output_of("weights {folder}") == unbroken_weights([long_event(0)])
     expect run_command("init {folder}").exit_code == 3
@@ -1179,7 +1092,7 @@ test "init prints nothing if it succeeds, wherever an earlier one was cut short"
   size = each(15..195)  // These are the bytes of the record that init writes.
   with_tool(() => {
     _ = output_of("init m --slots 8")
-    log = read_file_bytes("m/model.0") else panic("init made it")
+    log = contents_of("m/model.0")
     write_file("m/model.0", log[..size])
     expect run_command("init m --slots 8") == CommandResult {}
   })
@@ -1189,7 +1102,7 @@ test "init prints nothing if it succeeds, wherever an earlier one was cut short"
 test "an init that's refused still says what it removed from the log" with scenarios {
   with_model(() => {
     _ = output_of("train m", long_event(0))
-    log = read_file_bytes("m/model.0") else panic("init made it")
+    log = contents_of("m/model.0")
     write_file("m/model.0", log[..500])
     result = run_command("init m")
     expect result.exit_code == 3 and result.stderr.starts_with("journal: ")
