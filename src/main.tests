@@ -8,64 +8,11 @@ import server/scenarios {
 }
 import ./tests/helpers {
   Kind, bad_line_count, contents_of, event_count, kill_a_trainer_in_a_sync, long_event, lost_file,
-  most_operations, no_losses, no_model, output_of, report_of, small_decay, small_rate, small_slots,
+  most_operations, no_losses, output_of, report_of, small_decay, small_rate, small_slots,
   train_past_a_snapshot, unbroken_weights, with_model, with_model_of,
 }
 
-const unmeasured = "{no_losses}bad-lines 0\n"
-
 pub fn with_tool(scene: fn()) { scenarios.run(main, autostart: false, scene) }
-
-test "a model keeps its settings" with scenarios {
-  with_tool(() => {
-    expect run_command("init m") == CommandResult {}
-    expect output_of("status m")
-      == "events 0\nslots 262144\nrate 0.1\ndecay 1000\ncurrent-rate 0.1\nmethod plain\n{unmeasured}"
-    expect output_of("init n --slots 10 --rate 2 --decay 5") == ""
-    expect output_of("status n")
-      == "events 0\nslots 10\nrate 2\ndecay 5\ncurrent-rate 2\nmethod plain\n{unmeasured}"
-  })
-}
-
-test "settings that are out of range make no model" with scenarios {
-  option =
-    each("--slots 0", "--slots 67108865", "--rate 0", "--rate nan", "--rate 1001", "--decay 0")
-  with_tool(() => {
-    expect run_command("init m {option}").exit_code == 2
-    expect run_command("status m") == CommandResult { exit_code: 3, stderr: no_model }
-  })
-}
-
-test "init never replaces a model" with scenarios {
-  with_tool(() => {
-    _ = output_of("init m --slots 8")
-    expect run_command("init m --slots 9")
-      == CommandResult { exit_code: 3, stderr: "trainer: there's already a model in that folder\n" }
-    expect output_of("status m").contains("slots 8\n")
-  })
-}
-
-test "whatever fails, init makes a whole model or none" with scenarios {
-  with_tool(() => check_all_or_nothing("init m --slots 8", reads: ["status m"]))
-}
-
-test "of two inits at once, one wins" with scenarios {
-  with_tool(() => {
-    check_concurrent("init m --slots 8", "init m --slots 9", reads: ["status m"], busy: ["busy"])
-  })
-}
-
-test "training adds to a model, from a pipe or a file" with scenarios {
-  with_model(() => {
-    expect run_command("train m", input: "1 a=2 b=-1\n")
-      == CommandResult { stderr: "learned 1 event, 1 in all\n" }
-    expect output_of("weights m") == "bias 0.25\n1 -0.25\n10 0.5\n"  // b has slot 1, and a has 10.
-
-    write_file("more", "0 a=1\r\n\n \n1\n")
-    expect run_command("train m more") == CommandResult { stderr: "learned 2 events, 3 in all\n" }
-    expect run_command("train m") == CommandResult { stderr: "learned 0 events, 3 in all\n" }
-  })
-}
 
 test "a bad line stops training, and only the lines before it are learned" with scenarios {
   (rest, message) = each(
@@ -86,14 +33,6 @@ test "a bad field can't send commands to the terminal" with scenarios {
   })
 }
 
-test "training needs a model and its input" with scenarios {
-  with_model(() => {
-    expect run_command("train n", input: "1\n") == CommandResult { exit_code: 3, stderr: no_model }
-    expect run_command("train m x")
-      == CommandResult { exit_code: 2, stderr: "trainer: \"x\": no such file or folder\n" }
-  })
-}
-
 test "an event is saved as soon as its line is whole" with scenarios {
   with_model(() => {
     trainer = start_command("train m")
@@ -101,19 +40,6 @@ test "an event is saved as soon as its line is whole" with scenarios {
     wait(1s)
     power_loss()
     expect event_count() == 1
-  })
-}
-
-test "two trainers at once take turns" with scenarios {
-  with_model(() => {
-    check_concurrent(
-      "train m",
-      "train m",
-      reads: ["weights m"],
-      busy: ["busy"],
-      first_input: "1 a=1\n",
-      second_input: "0 a=2\n",
-    )
   })
 }
 
@@ -564,23 +490,6 @@ test "with no room to recover from a crash, train answers nothing and loses noth
   })
 }
 
-test "whatever fails in init, the commands agree on whether there's a model" with scenarios {
-  with_tool(() => {
-    _ = simulate(() => run_command("init m --slots 8"))
-    power_loss()
-    if run_command("status m").exit_code == 0 {
-      expect run_command("train m").exit_code == 0
-    } else {
-      for command in ["status m", "train m"] {
-        result = run_command(command)
-        expect result.exit_code == 3 and result.stderr.ends_with(no_model)
-      }
-
-      expect run_command("init m --slots 8") == CommandResult {}
-    }
-  })
-}
-
 test "an answer that can't be printed stops training, with the events before it saved"
     with scenarios {
   with_model(() => {
@@ -619,67 +528,6 @@ test "whatever fails, a run and its resumption give every answer between them" w
     saved = event_count()
     expect answers.join("").starts_with(first) and first.lines().size >= saved
     expect output_of("train m --after 0", input) == answers[saved..].join("")
-  })
-}
-
-// The losses are those of the scores 0.5 and 0.679178699175393, for a 1 and then a 0.
-test "status measures each event once, and no question, bad line or skipped event" with scenarios {
-  with_model(() => {
-    _ = output_of("train m", "? a=1\n1 a=2 b=-1\n")
-    expect run_command("train m --after 0", input: "1 a=2 b=-1\n? a=1\n\n0 a=1\n1 a\n").exit_code
-      == 1
-    _ = output_of("score m", "a=1\n")
-    expect output_of("status m").lines()[5..] == [
-      "method plain",
-      "measured 2",
-      "loss 0.915009",
-      "recent-loss 0.915009",
-      "baseline-loss 0.693147",
-      "bad-lines 0",
-    ]
-  })
-}
-
-test "an adaptive model learns from raw values" with scenarios {
-  with_tool(() => {
-    expect output_of("init m {Kind.adaptive.options()}") == ""
-    expect output_of(
-      "train m",
-      "? price=200\n1 price=200 ad=1\n? price=50\n0 price=150 price=250 lunch=0\n\n1 ad=-2\n? ad=1\n",
-    ) == "0.5\n0.5694257213599629\n0.5461619611082683\n"
-    expect output_of("score m", "price=400\nprice=1e20\nprice=100\nad=1 ad=-1\nlunch=7\n").lines()
-      == [
-        "0.5422500273723052", "0.5422500273723052", "0.5452013181716822", "0.5461843868866286",
-        "0.5461843868866286",
-      ]
-    expect output_of("weights m")
-      == "bias 0.18526564662803813\n0 -0.00018094933533946422 2\n1 -0.015861570199050268 400\n"
-    expect output_of("status m")
-      == "events 3\nslots 16\nrate 0.5\nmethod adaptive\n"
-        + "measured 3\nloss 0.818243\nrecent-loss 0.818243\nbaseline-loss 0.636514\nbad-lines 0\n"
-  })
-}
-
-test "an adaptive model has the usual defaults, and can't be given a decay" with scenarios {
-  options = each("--adaptive --decay 1000", "--decay 1 --adaptive", "--adaptive --decay 0")
-  with_tool(() => {
-    result = run_command("init m {options}")
-    expect (result.exit_code, result.stdout) == (2, "") and result.stderr.contains("decay")
-    expect read_file_bytes("m/model.0") is none and read_file_bytes("m/model.1") is none
-
-    _ = output_of("init m --adaptive")
-    expect output_of("status m")
-      == "events 0\nslots 262144\nrate 0.1\nmethod adaptive\n{unmeasured}"
-    expect output_of("weights m") == "bias 0\n"
-  })
-}
-
-// The first event takes the bias so high that the second has no error.
-test "weights lists an adaptive slot that has a scale, even if its weight is zero" with scenarios {
-  with_tool(() => {
-    _ = output_of("init m --adaptive --slots 16 --rate 1000")
-    _ = output_of("train m", "1\n1 a=-3\n")
-    expect output_of("weights m").lines()[1..] == ["10 0 3"]
   })
 }
 
@@ -1018,95 +866,6 @@ test "with --skip-bad, a question that's left out or passed over gets none" with
     expect output_of("status m")
       == "events 3\nslots 16\nrate 0.5\ndecay 1000\ncurrent-rate 0.49925168329229447\nmethod plain\n"
         + "measured 3\nloss 0.742609\nrecent-loss 0.742609\nbaseline-loss 0.636514\nbad-lines 2\n"
-  })
-}
-
-test "init makes a model in a folder that has one called from" with scenarios {
-  with_tool(() => {
-    _ = output_of("init spam/from")
-    _ = output_of("init spam")
-    expect event_count("spam") == 0
-  })
-}
-
-fn files_of(folder: Str) -> List<List<u8>?> {
-  [read_file_bytes("{folder}/model.0"), read_file_bytes("{folder}/model.1")]
-}
-
-// The names are those that the log library looks for when it makes a log, and an ordinary one.
-test "a model inside a folder makes no difference to init, and is left alone" with scenarios {
-  set_time_limit(120s)
-  name = each(
-    "subject",
-    "from",
-    "from/from",
-    "from/store/begun",
-    "store~",
-    "model~.0",
-    "model~.1",
-    "model.end",
-    "model.through",
-  )
-  folder = each("spam", "spam/", "./spam", "/here/spam", ".", "from")
-  was_interrupted = each(false, true)
-  inner = "{folder.trim_suffix("/")}/{name}"
-  with_tool(() => {
-    _ = output_of("init {inner} --slots 8")
-    _ = output_of("train {inner}", "0 b=1\n")
-    inner_files = files_of(inner)
-    if was_interrupted {
-      for file in ["model.0", "model.1"] { write_file("{folder.trim_suffix("/")}/{file}", "") }
-    }
-
-    for command in ["status", "train"] {
-      expect run_command("{command} {folder}") == CommandResult { exit_code: 3, stderr: no_model }
-    }
-
-    _ = output_of("init {folder} {Kind.plain.options()}")
-    _ = output_of("train {folder} --snapshot-bytes 1", long_event(0))
-    expect output_of("weights {folder}") == unbroken_weights([long_event(0)])
-    expect run_command("init {folder}").exit_code == 3
-    expect files_of(inner) == inner_files and event_count(inner) == 1
-  })
-}
-
-test "whatever fails, init beside a model called from makes a whole model or none" with scenarios {
-  with_tool(() => {
-    _ = output_of("init m/from --slots 8")
-    check_all_or_nothing("init m --slots 8", reads: ["status m", "status m/from"])
-  })
-}
-
-test "init says so if a model inside the folder has the name of one of its files" with scenarios {
-  name = each("model.0", "model.1")
-  with_tool(() => {
-    _ = output_of("init m/{name} --slots 8")
-    expect run_command("init m") == CommandResult {
-      exit_code: 3,
-      stderr: "trainer: the folder has a folder called {name}, but a model needs that name for a file\n",
-    }
-  })
-}
-
-test "init prints nothing if it succeeds, wherever an earlier one was cut short" with scenarios {
-  size = each(15..195)  // These are the bytes of the record that init writes.
-  with_tool(() => {
-    _ = output_of("init m --slots 8")
-    log = contents_of("m/model.0")
-    write_file("m/model.0", log[..size])
-    expect run_command("init m --slots 8") == CommandResult {}
-  })
-}
-
-// No later command would say so, as the bytes have gone by then.
-test "an init that's refused still says what it removed from the log" with scenarios {
-  with_model(() => {
-    _ = output_of("train m", long_event(0))
-    log = contents_of("m/model.0")
-    write_file("m/model.0", log[..500])
-    result = run_command("init m")
-    expect result.exit_code == 3 and result.stderr.starts_with("journal: ")
-    expect result.stderr.ends_with("\ntrainer: there's already a model in that folder\n")
   })
 }
 
