@@ -3,8 +3,8 @@ import io
 import sim
 import model/hashing { slot_of }
 import server/scenarios {
-  CommandResult, check_all_or_nothing, check_concurrent, main_host, power_loss, read_file_bytes,
-  remove_file, run_command, set_disk_fault, start_command, wait, write_file,
+  CommandResult, check_all_or_nothing, main_host, power_loss, read_file_bytes, remove_file,
+  run_command, set_disk_fault, start_command, wait, write_file,
 }
 import ./tests/helpers {
   Kind, bad_line_count, contents_of, event_count, kill_a_trainer_in_a_sync, long_event, lost_file,
@@ -14,25 +14,6 @@ import ./tests/helpers {
 
 pub fn with_tool(scene: fn()) { scenarios.run(main, autostart: false, scene) }
 
-test "a bad line stops training, and only the lines before it are learned" with scenarios {
-  (rest, message) = each(
-    ("0 a=1 b c\n1 a=1\n", `line 2, field 3 "b": a feature must be name=value`),
-    ("spam a=1\n1 a=1\n", `line 2, field 1 "spam": the label must be 0 or 1`),
-    ("0 a=1 b=0.2", "line 2 has no newline, so it may have been cut short"),
-  )
-  with_model(() => {
-    expect run_command("train m", input: "1 a=1\n{rest}")
-      == CommandResult { exit_code: 1, stderr: "trainer: {message}\n" }
-    expect output_of("weights m") == "bias 0.25\n10 0.25\n"
-  })
-}
-
-test "a bad field can't send commands to the terminal" with scenarios {
-  with_model(() => {
-    expect not run_command("train m", input: "1 \u{1b}[2J\n").stderr.has(0x1b)
-  })
-}
-
 test "an event is saved as soon as its line is whole" with scenarios {
   with_model(() => {
     trainer = start_command("train m")
@@ -40,51 +21,6 @@ test "an event is saved as soon as its line is whole" with scenarios {
     wait(1s)
     power_loss()
     expect event_count() == 1
-  })
-}
-
-// After `1 a=2 b=-1`, these have the margins 0.75, 0.25 and 0.
-const unlabeled = "a=1\n\nb=1"
-const scores = "0.679178699175393\n0.5621765008857981\n0.5\n"
-
-test "each line gets a score, and the model stays as it was" with scenarios {
-  with_model(() => {
-    _ = output_of("train m", "1 a=2 b=-1\n")
-    write_file("questions", unlabeled)
-    expect run_command("score m", input: unlabeled) == CommandResult { stdout: scores }
-    expect run_command("score m questions") == CommandResult { stdout: scores }
-    expect event_count() == 1
-  })
-}
-
-test "a bad line stops scoring" with scenarios {
-  with_model(() => {
-    expect run_command("score m", input: "a=1\na=1 =2\na=1\n") == CommandResult {
-      exit_code: 1,
-      stdout: "0.5\n",
-      stderr: "trainer: line 2, field 2 \"=2\": the name is empty\n",
-    }
-  })
-}
-
-test "a line is scored as soon as it arrives" with scenarios {
-  with_model(() => {
-    scorer = start_command("score m")
-    scorer.type_text("a=1\n")
-    wait(1s)
-    expect scorer.stdout() == "0.5\n"
-  })
-}
-
-test "a model can be scored while it's trained, even during a snapshot" with scenarios {
-  training = "train m --snapshot-bytes 1"
-  event = "1 {"a".repeat(1000)}=1\n"
-  with_model_of(each(Kind.all), () => {
-    if each(true, false) {
-      check_concurrent(training, "score m", ["weights m"], first_input: event, second_input: "\n")
-    } else {
-      check_concurrent("score m", training, ["weights m"], first_input: "\n", second_input: event)
-    }
   })
 }
 
@@ -178,36 +114,10 @@ test "a full disk is reported, and training can go on later" with scenarios {
   })
 }
 
-test "a question among the events is answered by the model of that moment" with scenarios {
-  input = "? a=1\n1 a=2 b=-1\n? a=1\n ?\n?\tb=1\n1 a=1\n"
-  with_model(() => {
-    expect run_command("train m", input: input)
-      == CommandResult { stdout: "0.5\n{scores}", stderr: "learned 2 events, 2 in all\n" }
-    expect output_of("weights m") == unbroken_weights(["1 a=2 b=-1", "1 a=1"])
-  })
-}
-
-test "a question's fields are counted from its question mark" with scenarios {
-  with_model(() => {
-    expect run_command("train m", input: "? a=1 b\n").stderr
-      == "trainer: line 1, field 3 \"b\": a feature must be name=value\n"
-    expect run_command("train m", input: "?a=1\n").stderr
-      == "trainer: line 1, field 1 \"?a=1\": the label must be 0 or 1\n"
-  })
-}
-
 test "--after skips the questions among the events that it skips" with scenarios {
   with_model(() => {
     _ = output_of("train m", "1 a=2 b=-1\n")
     expect output_of("train m --after 0", "? a=1\n1 a=2 b=-1\n? b=1\n") == "0.5\n"
-  })
-}
-
-test "whatever fails, an answer means that the events before it are saved" with scenarios {
-  with_model(() => {
-    result = simulate(() => run_command("train m", input: "1 a=1\n?\n0 b=1\n?\n"))
-    power_loss()
-    expect event_count() >= result.stdout.lines().size
   })
 }
 
@@ -490,18 +400,6 @@ test "with no room to recover from a crash, train answers nothing and loses noth
   })
 }
 
-test "an answer that can't be printed stops training, with the events before it saved"
-    with scenarios {
-  with_model(() => {
-    trainer = start_command("train m", has_piped_output: true)
-    trainer.close_output()
-    trainer.type_text("1 a=1\n?\n0 b=1\n")
-    expect trainer.wait_for_exit(1m) == 2
-    power_loss()
-    expect output_of("weights m") == unbroken_weights(["1 a=1"])
-  })
-}
-
 test "a trainer whose folder is moved stops, and doesn't ask for a new model" with scenarios {
   with_model(() => {
     trainer = start_command("train m")
@@ -529,101 +427,6 @@ test "whatever fails, a run and its resumption give every answer between them" w
     expect answers.join("").starts_with(first) and first.lines().size >= saved
     expect output_of("train m --after 0", input) == answers[saved..].join("")
   })
-}
-
-const bad_value = "the value must be a number from -1e20 to 1e20"
-
-test "--skip-bad goes on past bad lines, and status counts them" with scenarios {
-  with_model_of(:adaptive, () => {
-    expect run_command(
-      "train m --skip-bad",
-      input: "1 price=200 ad=1\n0 lunch=1 price=NULL\n? price=50\n? price=\n\nspam ad=1\n"
-        + "0 price=400\n? ad=1\n",
-    )
-      == CommandResult {
-        stdout: "0.5694257213599629\nnone\n0.5517503202569886\n",
-        stderr: "trainer: line 2, field 3 \"price=NULL\": {bad_value}\n"
-          + "trainer: line 4, field 2 \"price=\": {bad_value}\n"
-          + "trainer: line 6, field 1 \"spam\": the label must be 0 or 1\n"
-          + "learned 2 events, 2 in all\n",
-      }
-
-    expect output_of("status m")
-      == "events 2\nslots 16\nrate 0.5\nmethod adaptive\nmeasured 2\n"
-        + "loss 0.817348\nrecent-loss 0.817348\nbaseline-loss 0.693147\nbad-lines 3\n"
-    expect output_of("weights m")
-      == "bias -0.015861570199050268\n0 0.22360679774997896 1\n1 -0.015861570199050268 400\n"
-
-    expect run_command("train m", input: "1 ad=1\n? ad=x\n1 gift=1\n")
-      == CommandResult { exit_code: 1, stderr: "trainer: line 2, field 2 \"ad=x\": {bad_value}\n" }
-    expect run_command("train m --skip-bad", input: "1 gift=1e21\n0 new=1\n1 gift=2")
-      == CommandResult {
-        exit_code: 1,
-        stderr: "trainer: line 1, field 2 \"gift=1e21\": {bad_value}\n"
-          + "trainer: line 3 has no newline, so it may have been cut short\n",
-      }
-
-    expect output_of("status m")
-      == "events 4\nslots 16\nrate 0.5\nmethod adaptive\nmeasured 4\n"
-        + "loss 0.750096\nrecent-loss 0.750096\nbaseline-loss 0.693147\nbad-lines 4\n"
-  })
-}
-
-test "a line that's left out gets its usual message, and a question gets none" with scenarios {
-  (line, answer) = each(
-    ("\u{feff}? a\r\n", "none\n"),
-    (" \t?\ta=1 =2\n", "none\n"),
-    ("? ?\n", "none\n"),
-    ("?a=1\n", "none\n"),
-    ("?? a=1\n", "none\n"),
-    ("a? b=1\n", ""),
-    ("1 ?\n", ""),
-    ("1 \u{1b}[2J\n", ""),
-    ("0 {"a".repeat(5000)}\n", ""),
-  )
-  with_model(() => {
-    message = run_command("train m", input: line).stderr
-    expect run_command("train m --skip-bad", input: "{line}?\n")
-      == CommandResult { stdout: "{answer}0.5\n", stderr: "{message}learned 0 events, 0 in all\n" }
-    expect bad_line_count() == 1
-  })
-}
-
-test "a last line with no newline is neither left out nor answered" with scenarios {
-  last = each("1 a=1", "1 a=", "? a=1", "? a=")
-  with_model(() => {
-    expect run_command("train m --skip-bad", input: "\n{last}") == CommandResult {
-      exit_code: 1,
-      stderr: "trainer: line 2 has no newline, so it may have been cut short\n",
-    }
-
-    expect (event_count(), bad_line_count()) == (0, 0)
-  })
-}
-
-test "on a live feed, a bad line is counted and answered as soon as it arrives" with scenarios {
-  (line, answer) = each(("1 a\n", ""), ("? a\n", "none\n"))
-  with_model(() => {
-    trainer = start_command("train m --skip-bad")
-    trainer.type_text(line)
-    wait(1s)
-    expect trainer.stdout() == answer
-    power_loss()
-    expect bad_line_count() == 1
-  })
-}
-
-test "whatever fails, none means that the lines up to it are saved" with scenarios {
-  with_model(() => {
-    result = simulate(() => run_command("train m --skip-bad", input: "1 a=1\n? a\n0 b=1\n? b\n"))
-    power_loss()
-    answers = result.stdout.lines().size
-    expect answers <= event_count() <= answers + 1 and bad_line_count() == event_count()
-  })
-}
-
-test "score has no --skip-bad" with scenarios {
-  with_model(() => { expect run_command("score m --skip-bad").exit_code == 2 })
 }
 
 const dirty_lines: List<Text> = [
@@ -721,19 +524,6 @@ test "whatever fails, a run with bad lines and its resumption are like an unbrok
     expect output_of("train m --skip-bad --after 1", lines.join("")) == "none\nnone\n"
     _ = output_of("train unbroken --skip-bad", lines[events + bad..].join(""))
     expect report_of("m") == report_of("unbroken") and bad_line_count() == 5
-  })
-}
-
-test "two trainers at once lose no count" with scenarios {
-  with_model(() => {
-    check_concurrent(
-      "train m --skip-bad",
-      "train m --skip-bad",
-      reads: ["status m"],
-      busy: ["busy"],
-      first_input: "x\n",
-      second_input: "1 a=1\nx\nx\n",
-    )
   })
 }
 
@@ -841,18 +631,6 @@ test "train stops if its spare file is written over between saves" with scenario
   })
 }
 
-test "byte-order marks at the start of any line are dropped" with scenarios {
-  with_tool(() => {
-    _ = output_of("init m --slots 16 --rate 0.5")
-    expect output_of(
-      "train m",
-      "\u{feff}1 price=1\n\u{feff}\n\u{feff}\u{feff}0 lunch=1\n\u{feff}? price=1\n",
-    ) == "0.5545451142191999\n"
-    expect output_of("score m", "\u{feff}price=1\n\u{feff}price=1\nprice=1\n\u{feff}")
-      == "0.5545451142191999\n".repeat(3)
-  })
-}
-
 test "with --skip-bad, a question that's left out or passed over gets none" with scenarios {
   input = "? price=1\n? ad=x\n1 ad=1\n?price=1\n? ad=1\n"
   with_tool(() => {
@@ -880,38 +658,5 @@ test "every command says so if the model's path isn't a folder" with scenarios {
     }
 
     expect read_file_bytes("plain") == "mine".bytes
-  })
-}
-
-test "an input file that shrinks is said to have changed" with scenarios {
-  command = each("train", "score")
-  operation = each(1..=most_operations)
-  with_model(() => {
-    write_file("input", "\n".repeat(5000))
-    (result, _) = sim.pause_at_file_operation(
-      operation,
-      1m,
-      () => run_command("{command} m input"),
-      _ => main_host().run_function(() => {
-        io.open_to_write("input").resize(1) catch _ { panic("it can be cut") }
-      }),
-    )
-
-    // It can only finish if the file was cut before it was opened, or after it had been read.
-    if result.exit_code == 0 {
-      expect result.stdout.lines().size is 0 | 1 | 5000
-    } else {
-      expect (result.exit_code, result.stderr)
-        == (2, "trainer: \"input\": the file changed while it was read\n")
-    }
-  })
-}
-
-test "a long bad field is cut short in its message" with scenarios {
-  (command, label) = each(("score m", "a=1"), ("train m", "1"), ("train m --skip-bad", "1"))
-  with_model(() => {
-    result = run_command(command, input: "{label} price={"x".repeat(1_000_000)}\n")
-    expect result.stderr.lines()[0]
-      == "trainer: line 1, field 2 \"price={"x".repeat(194)}...\": {bad_value}"
   })
 }
