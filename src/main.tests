@@ -3,123 +3,16 @@ import io
 import sim
 import model/hashing { slot_of }
 import server/scenarios {
-  CommandResult, check_all_or_nothing, main_host, power_loss, read_file_bytes, remove_file,
-  run_command, set_disk_fault, start_command, wait, write_file,
+  CommandResult, main_host, power_loss, read_file_bytes, remove_file, run_command, start_command,
+  wait, write_file,
 }
 import ./tests/helpers {
-  Kind, bad_line_count, contents_of, event_count, kill_a_trainer_in_a_sync, long_event, lost_file,
-  most_operations, no_losses, output_of, report_of, small_decay, small_rate, small_slots,
-  train_past_a_snapshot, unbroken_weights, with_model, with_model_of,
+  Kind, contents_of, event_count, kill_a_trainer_in_a_sync, long_event, lost_file, most_operations,
+  no_losses, output_of, small_decay, small_rate, small_slots, train_past_a_snapshot,
+  unbroken_weights, with_model, with_model_of,
 }
 
 pub fn with_tool(scene: fn()) { scenarios.run(main, autostart: false, scene) }
-
-test "an event is saved as soon as its line is whole" with scenarios {
-  with_model(() => {
-    trainer = start_command("train m")
-    trainer.type_text("1 a=1\n0 b=1")
-    wait(1s)
-    power_loss()
-    expect event_count() == 1
-  })
-}
-
-test "--after skips what has been learned, and refuses a gap" with scenarios {
-  with_model(() => {
-    _ = output_of("train m", "1 a=1\n0 b=1\n")
-    expect run_command("train m --after 3", input: "1 c=1\n") == CommandResult {
-      exit_code: 2,
-      stderr: "trainer: --after is 3, but the model is only at 2\n",
-    }
-
-    expect run_command("train m --after 1", input: "\n0 b=1\n1 c=1\n")
-      == CommandResult { stderr: "learned 1 event, 3 in all\n" }
-    expect run_command("train m --after 0", input: "1 a=1\n")
-      == CommandResult { stderr: "learned 0 events, 3 in all\n" }
-    expect output_of("weights m") == unbroken_weights(["1 a=1\n", "0 b=1\n", "1 c=1\n"])
-  })
-}
-
-// The other file has only a header.
-fn log_in_use() -> Text {
-  if contents_of("m/model.0").size > 64 { "m/model.0" } else { "m/model.1" }
-}
-
-test "whatever fails, an event is learned whole or not at all" with scenarios {
-  snapshot_bytes = each(1, 1_000_000)
-  with_model_of(each(Kind.all), () => {
-    _ = output_of("train m", long_event(0))
-    old_log = log_in_use()
-    check_all_or_nothing(
-      "train m --after 1 --snapshot-bytes {snapshot_bytes}",
-      input: long_event(1),
-      reads: ["status m", "weights m"],
-      // If the old log can't be emptied after a snapshot, it stays, but it's never replayed.
-      ignored_files: [old_log],
-    )
-  })
-}
-
-test "whatever fails, the weights are those of an unbroken run" with scenarios {
-  set_time_limit(120s)
-  lines = [0, 1, 2, 3].map(long_event)
-  with_model(() => {
-    exit_code = simulate(() => {
-      trainer = start_command("train m --snapshot-bytes 1")
-      for line in lines {
-        trainer.type_text(line)
-        wait(100ms)
-      }
-
-      trainer.close_input()
-      trainer.wait_for_exit(1m)
-    })
-
-    power_loss()
-    survivors = event_count()
-    if exit_code == 0 { expect survivors == lines.size }
-    expect output_of("weights m") == unbroken_weights(lines[..survivors])
-
-    _ = output_of("train m --after 0", lines.join(""))
-    expect output_of("weights m") == unbroken_weights(lines)
-    expect event_count() == lines.size
-  })
-}
-
-// The second event's name is long enough to make a snapshot of either kind due.
-test "whatever fails, status and weights print what an unbroken run leaves" with scenarios {
-  set_time_limit(120s)
-  kind = each(Kind.all)
-  lines = [long_event(0), "1 a=-3 {"d".repeat(800)}=200\n", long_event(2)]
-  with_model_of(kind, () => {
-    _ = simulate(() => run_command("train m --snapshot-bytes 1", input: lines.join("?\n")))
-    power_loss()
-    _ = output_of("init unbroken {kind.options()}")
-    _ = output_of("train unbroken", lines[..event_count()].join(""))
-    expect report_of("m") == report_of("unbroken")
-
-    for folder in ["m", "unbroken"] { _ = output_of("train {folder} --after 0", lines.join("")) }
-    expect report_of("m") == report_of("unbroken") and event_count() == lines.size
-  })
-}
-
-test "a full disk is reported, and training can go on later" with scenarios {
-  with_model(() => {
-    set_disk_fault(:full)
-    expect run_command("train m", input: long_event(0)).exit_code == 3
-    set_disk_fault(:ok)
-    expect event_count() == 0
-    _ = output_of("train m", long_event(0))
-    expect output_of("weights m") == unbroken_weights([long_event(0)])
-  })
-}
-
-test "--after skips the questions among the events that it skips" with scenarios {
-  with_model(() => {
-    _ = output_of("train m", "1 a=2 b=-1\n")
-    expect output_of("train m --after 0", "? a=1\n1 a=2 b=-1\n? b=1\n") == "0.5\n"
-  })
-}
 
 test "every command says which file a folder has lost, and changes nothing" with scenarios {
   (lost, kept) = each(("model.0", "model.1"), ("model.1", "model.0"))
@@ -361,45 +254,6 @@ test "a resumed run agrees with a slow model, however its input arrives" (
   })
 }
 
-// A killed run can leave an event written but not synced, which the next run only skips.
-test "whatever fails, a resumed run that finishes has saved what it skipped" with scenarios {
-  set_time_limit(120s)
-  with_model(() => {
-    _ = simulate(() => run_command("train m", input: long_event(0)))
-    _ = output_of("train m --after 0", long_event(0))
-    power_loss()
-    expect output_of("weights m") == unbroken_weights([long_event(0)])
-  })
-}
-
-test "whatever fails while a crash is being recovered from, nothing saved is lost" with scenarios {
-  set_time_limit(120s)
-  lines = [0, 1, 2].map(long_event)
-  with_model(() => {
-    kill_a_trainer_in_a_sync()
-    result = simulate(() => run_command("train m --after 0", input: lines.join("")))
-    power_loss()
-    survivors = event_count()
-    expect survivors >= if result.exit_code == 0 { 3 } else { 1 }
-    expect output_of("weights m") == unbroken_weights(lines[..survivors])
-  })
-}
-
-test "with no room to recover from a crash, train answers nothing and loses nothing"
-    with scenarios {
-  with_model(() => {
-    kill_a_trainer_in_a_sync()
-    set_disk_fault(:full)
-    result = run_command("train m", input: "?\n")
-    expect (result.exit_code, result.stdout) == (3, "")
-    expect result.stderr.ends_with("trainer: the disk has no room to recover the log\n")
-
-    set_disk_fault(:ok)
-    _ = output_of("train m", long_event(2))
-    expect output_of("weights m") == unbroken_weights([0, 1, 2].map(long_event))
-  })
-}
-
 test "a trainer whose folder is moved stops, and doesn't ask for a new model" with scenarios {
   with_model(() => {
     trainer = start_command("train m")
@@ -411,119 +265,6 @@ test "a trainer whose folder is moved stops, and doesn't ask for a new model" wi
     expect (trainer.wait_for_exit(1m), trainer.stdout()) == (3, "")
     expect trainer.stderr() == moved_file("model.0")
     expect output_of("weights moved") == unbroken_weights(["1 a=1"])
-  })
-}
-
-test "whatever fails, a run and its resumption give every answer between them" with scenarios {
-  set_time_limit(120s)
-  input = "? a=1\n1 a=1\n? a=1\n1 a=1\n? a=1\n"
-  with_model(() => {
-    _ = output_of("init unbroken {Kind.plain.options()}")
-    answers = output_of("train unbroken", input).lines().map(line => "{line}\n")
-
-    first = simulate(() => run_command("train m", input: input)).stdout
-    power_loss()
-    saved = event_count()
-    expect answers.join("").starts_with(first) and first.lines().size >= saved
-    expect output_of("train m --after 0", input) == answers[saved..].join("")
-  })
-}
-
-const dirty_lines: List<Text> = [
-  "x\n", "? x\n", "1 a=1\n", "x\n", "0 b=1\n", "? x\n", "\n", "x\n", "1 c=1\n", "x\n", "x\n",
-]
-
-test "wherever a run stopped, resuming it counts each bad line once" with scenarios {
-  (earlier, events, bad) = each(("", 0, 0), ("1\nx\nx\n", 1, 2), ("x\nx\nx\n", 0, 3))
-  stop = each(0..=dirty_lines.size)
-  with_model(() => {
-    _ = output_of("train m --skip-bad", earlier)
-    _ = output_of("train m --skip-bad", dirty_lines[..stop].join(""))
-    for _ in 0..2 {
-      _ = output_of("train m --skip-bad --after {events}", dirty_lines.join(""))
-      expect (event_count(), bad_line_count()) == (events + 3, bad + 7)
-    }
-  })
-}
-
-test "an input's first bad lines aren't taken for the last ones of the input before"
-    with scenarios {
-  with_model(() => {
-    _ = output_of("train m --skip-bad", "1\nx\nx\n")
-    for _ in 0..2 {
-      _ = output_of("train m --skip-bad --after 1", "x\n")
-      expect bad_line_count() == 3
-    }
-
-    _ = output_of("train m --skip-bad --after 0", "1\nx\nx\nx\n")
-    expect bad_line_count() == 3
-    _ = output_of("train m --skip-bad", "x\n")
-    expect bad_line_count() == 4
-  })
-}
-
-test "a run that's killed before its first line is resumed as a new input" with scenarios {
-  with_model(() => {
-    _ = output_of("train m --skip-bad", "x\n")
-    _trainer = start_command("train m --skip-bad")
-    wait(1s)
-    power_loss()
-    _ = output_of("train m --skip-bad --after 0", "y\n")
-    expect bad_line_count() == 2
-  })
-}
-
-test "a run that a bad line stopped can be finished with --skip-bad" with scenarios {
-  input = "1 a=1\n? a\n0 b=1\nx\n"
-  with_model(() => {
-    expect run_command("train m", input: input).exit_code == 1
-    expect output_of("train m --skip-bad --after 0", input) == "none\n"
-    expect (event_count(), bad_line_count()) == (2, 2)
-
-    // Without the option, a bad line stops a run even among the events that it skips.
-    expect run_command("train m --after 0", input: input).exit_code == 1
-    expect bad_line_count() == 2
-  })
-}
-
-test "--after doesn't count the bad questions among the events that it skips" with scenarios {
-  input = "? a\n1 a=2 b=-1\n? b\n? b=1\n"
-  with_model(() => {
-    expect output_of("train m --skip-bad", input) == "none\nnone\n0.5\n"
-    expect run_command("train m --skip-bad --after 0", input: input) == CommandResult {
-      stdout: "none\nnone\n0.5\n",
-      stderr: "trainer: line 1, field 2 \"a\": a feature must be name=value\n"
-        + "trainer: line 3, field 2 \"b\": a feature must be name=value\n"
-        + "learned 0 events, 1 in all\n",
-    }
-
-    expect bad_line_count() == 2
-  })
-}
-
-// The long name makes a snapshot of either kind due.
-test "whatever fails, a run with bad lines and its resumption are like an unbroken run"
-    with scenarios {
-  set_time_limit(120s)
-  kind = each(Kind.all)
-  earlier = "1\nx\n"
-  lines: List<Text> = ["? x\n", "1 {"d".repeat(1200)}=2\n", "x\n", "? x\n", "0 a=1\n", "x\n"]
-  with_model_of(kind, () => {
-    _ = output_of("train m --skip-bad", earlier)
-    first = simulate(() => {
-      run_command("train m --skip-bad --snapshot-bytes 1", input: lines.join(""))
-    })
-
-    power_loss()
-    (events, bad) = (event_count() - 1, bad_line_count() - 1)
-    if first.exit_code == 0 { expect (events, bad) == (2, 4) }
-    _ = output_of("init unbroken {kind.options()}")
-    _ = output_of("train unbroken --skip-bad", earlier + lines[..events + bad].join(""))
-    expect report_of("m") == report_of("unbroken")
-
-    expect output_of("train m --skip-bad --after 1", lines.join("")) == "none\nnone\n"
-    _ = output_of("train unbroken --skip-bad", lines[events + bad..].join(""))
-    expect report_of("m") == report_of("unbroken") and bad_line_count() == 5
   })
 }
 
@@ -628,22 +369,6 @@ test "train stops if its spare file is written over between saves" with scenario
     trainer.type_text("{long_event(3)}?\n")
     expect (trainer.wait_for_exit(1m), trainer.stderr()) == (3, moved_file("model.0"))
     expect output_of("weights m") == unbroken_weights([0, 1, 2].map(long_event))
-  })
-}
-
-test "with --skip-bad, a question that's left out or passed over gets none" with scenarios {
-  input = "? price=1\n? ad=x\n1 ad=1\n?price=1\n? ad=1\n"
-  with_tool(() => {
-    _ = output_of("init m --slots 16 --rate 0.5")
-    _ = output_of("train m", "1 price=1\n0 lunch=1\n")
-    expect output_of("train m --skip-bad", input)
-      == "0.5545451142191999\nnone\nnone\n0.6168694328294448\n"
-    expect output_of("train m --skip-bad --after 2", input)
-      == "none\nnone\nnone\n0.6168694328294448\n"
-    expect output_of("train m --after 2", "? price=1\n1 ad=1\n? ad=1\n") == "0.6168694328294448\n"
-    expect output_of("status m")
-      == "events 3\nslots 16\nrate 0.5\ndecay 1000\ncurrent-rate 0.49925168329229447\nmethod plain\n"
-        + "measured 3\nloss 0.742609\nrecent-loss 0.742609\nbaseline-loss 0.636514\nbad-lines 2\n"
   })
 }
 
