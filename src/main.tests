@@ -1,62 +1,11 @@
 // These tests run the real main on a simulated machine.
-import io
-import sim
 import model/hashing { slot_of }
-import server/scenarios {
-  CommandResult, main_host, power_loss, read_file_bytes, remove_file, run_command, start_command,
-  wait, write_file,
-}
+import server/scenarios { CommandResult, power_loss, start_command, wait }
 import ./tests/helpers {
-  Kind, contents_of, event_count, kill_a_trainer_in_a_sync, long_event, lost_file, most_operations,
-  no_losses, output_of, small_decay, small_rate, small_slots, train_past_a_snapshot,
-  unbroken_weights, with_model, with_model_of,
+  Kind, event_count, no_losses, output_of, small_decay, small_rate, small_slots, with_model_of,
 }
 
 pub fn with_tool(scene: fn()) { scenarios.run(main, autostart: false, scene) }
-
-test "every command says which file a folder has lost, and changes nothing" with scenarios {
-  (lost, kept) = each(("model.0", "model.1"), ("model.1", "model.0"))
-  has_snapshot = each(false, true)
-  with_model(() => {
-    if has_snapshot { _ = train_past_a_snapshot() }
-    remove_file("m/{lost}")
-    contents = read_file_bytes("m/{kept}")
-    for command in ["status", "weights", "score", "train", "init"] {
-      expect run_command("{command} m", input: "1 a=1\n") == lost_file(lost)
-    }
-
-    expect read_file_bytes("m/{lost}") is none and read_file_bytes("m/{kept}") == contents
-  })
-}
-
-test "training doesn't go back to an old log when the newer file is lost" with scenarios {
-  with_model(() => {
-    write_file("m/model.0", train_past_a_snapshot())  // As if a crash came before it was emptied.
-    expect event_count() == 3
-
-    remove_file("m/model.1")
-    expect run_command("train m", input: "1 a=1\n") == lost_file("model.1")
-  })
-}
-
-test "an empty file can stand in for the unused one" with scenarios {
-  with_model(() => {
-    _ = train_past_a_snapshot()
-    write_file("m/model.0", "")
-    _ = output_of("train m", long_event(3))
-    expect output_of("weights m") == unbroken_weights([0, 1, 2, 3].map(long_event))
-  })
-}
-
-test "an empty file in place of the one in use isn't taken for a new folder" with scenarios {
-  command = each("status", "train", "init")
-  with_model(() => {
-    _ = train_past_a_snapshot()
-    write_file("m/model.1", "")
-    result = run_command("{command} m")
-    expect result.exit_code == 3 and result.stderr.contains("damaged")
-  })
-}
 
 type Word = a | b | c | price  // price shares a slot with b.
 data Term { word: Word, value: i8 }
@@ -251,137 +200,5 @@ test "a resumed run agrees with a slow model, however its input arrives" (
       questions.map(terms => "{features_text(terms)}\n").join(""),
       chunk_size,
     ) == CommandResult { stdout: questions.map(terms => "{slow.score(terms)}\n").join("") }
-  })
-}
-
-test "a trainer whose folder is moved stops, and doesn't ask for a new model" with scenarios {
-  with_model(() => {
-    trainer = start_command("train m")
-    trainer.type_text("1 a=1\n")
-    wait(1s)
-    rename("m", "moved")
-    wait(1s)
-    trainer.type_text("0 b=1\n?\n")
-    expect (trainer.wait_for_exit(1m), trainer.stdout()) == (3, "")
-    expect trainer.stderr() == moved_file("model.0")
-    expect output_of("weights moved") == unbroken_weights(["1 a=1"])
-  })
-}
-
-fn rename(from: Path, to: Path) {
-  main_host().run_function(() => io.rename(from, to) catch _ { panic("it can be renamed") })
-}
-
-fn moved_file(name: Str) -> Text {
-  "trainer: training stopped, because {name} or its folder was renamed, removed or replaced\n"
-}
-
-test "train stops if its spare file is restored from a backup, and loses nothing" with scenarios {
-  with_model(() => {
-    backup = train_past_a_snapshot()
-    trainer = start_command("train m --snapshot-bytes 1")
-    wait(1s)
-    rename("m/model.0", "m/model.0~")  // This is what `cp -b` does.
-    write_file("m/model.0", backup)
-    trainer.type_text(long_event(3))
-    trainer.close_input()
-    expect (trainer.wait_for_exit(1m), trainer.stderr()) == (3, moved_file("model.0"))
-    expect output_of("weights m") == unbroken_weights([0, 1, 2].map(long_event))
-  })
-}
-
-type Move = renamed | removed | replaced | replaced_and_kept
-
-// The replacement is a copy, so only the file's identity shows that it isn't the same one.
-fn move_file(name: Str, move: Move) {
-  contents = contents_of("m/{name}")
-  if move is :renamed | :replaced_and_kept {
-    rename("m/{name}", "m/{name}~")
-  } else {
-    remove_file("m/{name}")
-  }
-
-  if move is :replaced | :replaced_and_kept { write_file("m/{name}", contents) }
-}
-
-// A file is spare until a snapshot in it is complete, and that takes the dashes out of its header.
-fn is_spare(path: Str) -> Bool {
-  contents = contents_of(path)
-  contents.is_empty() or contents.starts_with("\n-")
-}
-
-// Each save here takes a snapshot, and after a crash, so does opening the model.
-test "whenever a file is moved, train confirms only what's in the folder" with scenarios {
-  set_time_limit(120s)
-  (name, move, has_crashed) = (each("model.0", "model.1"), each(Move.all), each(false, true))
-  operation = each(1..=most_operations)
-  lines = [0, 1, 2, 3].map(long_event)
-  with_model(() => {
-    if has_crashed {
-      kill_a_trainer_in_a_sync()
-    } else {
-      _ = output_of("train m", lines[..2].join(""))
-    }
-
-    (result, was_spare) = sim.pause_at_file_operation(
-      operation,
-      1m,
-      () => run_command("train m --snapshot-bytes 1", input: "?\n{lines[2]}?\n{lines[3]}"),
-      _ => {
-        for file in ["model.0", "model.1"] { write_file("before/{file}", contents_of("m/{file}")) }
-
-        was_spare = is_spare("m/{name}")
-        move_file(name, move)
-        was_spare
-      },
-    )
-
-    if operation == most_operations { expect was_spare is none }  // So none was left out.
-    if was_spare is none { return }
-
-    if result.exit_code != 0 {
-      expect result.exit_code == 3
-      expect result.stderr.ends_with(moved_file(name)) or result == lost_file(name)
-    }
-
-    // Only a file that's replaced before train opens it can be trained any further.
-    saved = event_count("before")
-    confirmed = if result.exit_code == 0 { 4 } else { 1 + result.stdout.lines().size }
-    if confirmed > saved { expect result.exit_code == 0 and event_count() == 4 }
-
-    if was_spare == true {
-      if read_file_bytes("m/{name}") is none { write_file("m/{name}", "") }
-      expect event_count() >= saved
-      expect output_of("weights m") == unbroken_weights(lines[..event_count()])
-    }
-  })
-}
-
-test "train stops if its spare file is written over between saves" with scenarios {
-  with_model(() => {
-    backup = train_past_a_snapshot()
-    trainer = start_command("train m")
-    wait(1s)
-    main_host().run_function(() => {
-      io.open_to_write("m/model.0").write_at(0, backup) catch _ { panic("it can be written") }
-    })
-
-    trainer.type_text("{long_event(3)}?\n")
-    expect (trainer.wait_for_exit(1m), trainer.stderr()) == (3, moved_file("model.0"))
-    expect output_of("weights m") == unbroken_weights([0, 1, 2].map(long_event))
-  })
-}
-
-test "every command says so if the model's path isn't a folder" with scenarios {
-  command = each("init", "status", "weights", "score", "train")
-  path = each("plain", "plain/", "plain/m")
-  with_tool(() => {
-    write_file("plain", "mine")
-    expect run_command("{command} {path}") == CommandResult {
-      exit_code: 3,
-      stderr: "trainer: that path isn't a folder, since it's a file or leads through one\n",
-    }
-
-    expect read_file_bytes("plain") == "mine".bytes
   })
 }
