@@ -49,8 +49,8 @@ fn print_weights(model: Model) {
 }
 
 fn train(folder: Path, options: Train) {
-  claim before training.train(_, _, after, skips_bad) {
-    after == options.after and skips_bad == options.skip_bad
+  claim before training.train(_, _, after, leaves_out_bad) {
+    after == options.after and leaves_out_bad == options.skip_bad
   }
 
   claim if succeeds { training.train returned _ }

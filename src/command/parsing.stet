@@ -12,9 +12,8 @@ pub spec fn is_asking(line: Line) -> Bool {
   line.text.words().list().first() is some(head) and head.first() == '?'
 }
 
-// Whether training goes on past this line.
-pub spec fn is_passable(line: Line, skips_bad: Bool) -> Bool {
-  is_good(line) or (skips_bad and line.has_newline)
+pub spec fn lets_training_go_on(line: Line, leaves_out_bad: Bool) -> Bool {
+  is_good(line) or (leaves_out_bad and line.has_newline)
 }
 
 spec fn is_request_of(request: Request, line: Line) -> Bool {
@@ -26,9 +25,9 @@ spec fn is_request_of(request: Request, line: Line) -> Bool {
     and is_question == is_asking(line)
 }
 
-pub spec fn are_requests_of(requests: [Request], lines: [Line], skips_bad: Bool) -> Bool {
+pub spec fn are_requests_of(requests: [Request], lines: [Line], leaves_out_bad: Bool) -> Bool {
   requests.size == lines.size and every i, line in lines {
-    is_passable(line, skips_bad) and is_request_of(requests[i], line)
+    lets_training_go_on(line, leaves_out_bad) and is_request_of(requests[i], line)
   }
 }
 
@@ -39,8 +38,8 @@ pub spec fn is_fault_of(line: Line, bad: BadLine) -> Bool {
   }
 }
 
-fn request_in(line: Line, skips_bad: Bool) -> Request fails BadLine {
-  claim succeeds == is_passable(line, skips_bad)
+fn request_in(line: Line, leaves_out_bad: Bool) -> Request fails BadLine {
+  claim succeeds == lets_training_go_on(line, leaves_out_bad)
   claim if succeeds { is_request_of(result, line) }
   claim if fails bad { is_fault_of(line, bad) }
 
@@ -50,7 +49,7 @@ fn request_in(line: Line, skips_bad: Bool) -> Request fails BadLine {
   }
 
   events.parse_request(line.text) catch field {
-    if not skips_bad { fail BadLine { number: line.number, reason: :field(field) } }
+    if not leaves_out_bad { fail BadLine { number: line.number, reason: :field(field) } }
     :left_out(line.number, field, line.text.words().first() is some(head) and head.starts_with("?"))
   }
 }
@@ -58,19 +57,19 @@ fn request_in(line: Line, skips_bad: Bool) -> Request fails BadLine {
 // The requests up to the first line that stops training, and what's wrong with that.
 pub data Parsed { requests: List<Request>, bad: BadLine? }
 
-pub fn parse_lines(lines: [Line], skips_bad: Bool) -> Parsed {
-  claim are_requests_of(result.requests, lines[..result.requests.size], skips_bad)
+pub fn parse_lines(lines: [Line], leaves_out_bad: Bool) -> Parsed {
+  claim are_requests_of(result.requests, lines[..result.requests.size], leaves_out_bad)
   claim if result.bad is some(bad) {
     result.requests.size < lines.size
       and is_fault_of(lines[result.requests.size], bad)
-      and not is_passable(lines[result.requests.size], skips_bad)
+      and not lets_training_go_on(lines[result.requests.size], leaves_out_bad)
   } else {
     result.requests.size == lines.size
   }
 
   var requests = List<Request>()
   for line in lines {
-    request = request_in(line, skips_bad) catch bad { return Parsed { requests, bad } }
+    request = request_in(line, leaves_out_bad) catch bad { return Parsed { requests, bad } }
     requests.push(request)
   }
 

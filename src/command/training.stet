@@ -1,4 +1,7 @@
 // The train command, which feeds lines to a store, and answers the questions among them.
+//
+// To *skip* is what --after does with the lines that an interrupted run has learned. To *leave out*
+// is what --skip-bad does with a bad line.
 part proofs/training
 
 import io
@@ -11,7 +14,7 @@ import ./input { BadLine, Line, LineReader, are_lines_of }
 import ./messages
 import ./options { EventCount }
 import ./parsing {
-  Parsed, are_requests_of, is_asking, is_fault_of, is_good, is_passable, parse_lines,
+  Parsed, are_requests_of, is_asking, is_fault_of, is_good, lets_training_go_on, parse_lines,
 }
 
 // The input follows events that the model doesn't have.
@@ -44,13 +47,13 @@ spec fn count_after(start: Count, requests: [Request], skipped: Int) -> Count {
 
 // The positions of the questions, good or bad, that get an answer. Without --skip-bad, that's just
 // those after the first `skipped` events.
-spec fn questions_in(requests: [Request], skipped: Int, skips_bad: Bool) -> [Int] {
+spec fn questions_in(requests: [Request], skipped: Int, leaves_out_bad: Bool) -> [Int] {
   claim every at in result { 0 <= at < requests.size }
 
   last = requests.last() else return []
   at = requests.size - 1
-  earlier = questions_in(requests[..at], skipped, skips_bad)
-  is_owed = skips_bad or events_in(requests[..at]).size >= skipped
+  earlier = questions_in(requests[..at], skipped, leaves_out_bad)
+  is_owed = leaves_out_bad or events_in(requests[..at]).size >= skipped
   if last is :left_out(_, _, true) or (last is :score(_) and is_owed) {
     earlier + [at]
   } else {
@@ -59,7 +62,7 @@ spec fn questions_in(requests: [Request], skipped: Int, skips_bad: Bool) -> [Int
 }
 
 // It takes the store, whose model only has events once they're saved, and not just any model.
-// A question that's bad, or that's passed over, has no features.
+// A question that's bad, or that's skipped, has no features.
 fn answer(store: Store, features: [Feature]?) {
   claim if succeeds {
     if features is some(asked) {
@@ -73,11 +76,11 @@ fn answer(store: Store, features: [Feature]?) {
 }
 
 // Learns the events, answers the questions and counts the bad lines, once `to_skip` events have
-// been passed over.
+// been skipped.
 fn handle_requests(
   edit store: Store,
   take requests: List<Request>,
-  skips_bad: Bool,
+  leaves_out_bad: Bool,
   edit to_skip: EventCount,
   edit counter: Counter,
 ) {
@@ -86,7 +89,7 @@ fn handle_requests(
   spec start = old store.model
   spec skipped = old to_skip
   spec first = (old counter).count()
-  spec questions = questions_in(given, skipped, skips_bad)
+  spec questions = questions_in(given, skipped, leaves_out_bad)
   claim if succeeds {
     identical(store.model, model_after(start, given, skipped))
       and to_skip == max(skipped - events_in(given).size, 0)
@@ -122,7 +125,7 @@ fn handle_requests(
   for at, request in take requests {
     invariant to_skip == max(skipped - events_in(given[..at]).size, 0)
     invariant identical(trained_on(store.model, batch), model_after(start, given[..at], skipped))
-    invariant answer.calls.size == questions_in(given[..at], skipped, skips_bad).size
+    invariant answer.calls.size == questions_in(given[..at], skipped, leaves_out_bad).size
 
     // The counter runs ahead of the store's tally, as the batch does of its model.
     invariant counter.count() == count_after(first, given[..at], skipped)
@@ -133,20 +136,20 @@ fn handle_requests(
         to_skip -= 1
       } else {
         batch.push(event)
-        counter.pass_event()
+        counter.note_event()
       }
 
       // While events are being skipped, the model is further on than the one that was asked.
-      :score(features) => if to_skip == 0 or skips_bad {
-        proof questions_stay(given, at + 1, skipped, skips_bad)
+      :score(features) => if to_skip == 0 or leaves_out_bad {
+        proof questions_stay(given, at + 1, skipped, leaves_out_bad)
         store.learn(replace(edit batch, []), counter.tally)
         answer(store, if to_skip == 0 { some(features) } else { none })
       }
       :left_out(number, field, is_question) => {
         messages.print(BadLine { number, reason: :field(field) }.message())
-        if to_skip == 0 { counter.pass_bad_line() }
+        if to_skip == 0 { counter.note_bad_line() }
         if is_question {
-          proof questions_stay(given, at + 1, skipped, skips_bad)
+          proof questions_stay(given, at + 1, skipped, leaves_out_bad)
           store.learn(replace(edit batch, []), counter.tally)
           answer(store, none)
         }
@@ -161,34 +164,34 @@ fn handle_requests(
 fn handle_lines(
   edit store: Store,
   lines: [Line],
-  skips_bad: Bool,
+  leaves_out_bad: Bool,
   edit to_skip: EventCount,
   edit counter: Counter,
 ) -> ProofOnly<List<Request>> {
   proved require counter.tally == store.tally
   claim succeeds or fails BadLine or handle_requests failed _
   claim if succeeds {
-    are_requests_of(result, lines, skips_bad)
+    are_requests_of(result, lines, leaves_out_bad)
       and identical(store.model, model_after(old store.model, result, old to_skip))
       and to_skip == max(old to_skip - events_in(result).size, 0)
       and counter.count() == count_after((old counter).count(), result, old to_skip)
       and counter.tally == store.tally
   }
 
-  claim skips_bad or store.tally.total == old store.tally.total
-  claim if succeeds and skips_bad { answer.calls.size == lines.count(line => is_asking(line)) }
+  claim leaves_out_bad or store.tally.total == old store.tally.total
+  claim if succeeds and leaves_out_bad { answer.calls.size == lines.count(line => is_asking(line)) }
 
   // All of those lines are handled, just once, even if they're only questions and change no weight.
   claim never uses Stdout except [handle_requests]
   claim handle_requests.calls.size == 1
-  claim before handle_requests(current, given, is_skipping, skipped, counting) {
+  claim before handle_requests(current, given, is_leaving_out, skipped, counting) {
     identical(current.model, old store.model)
-      and is_skipping == skips_bad
+      and is_leaving_out == leaves_out_bad
       and skipped == old to_skip
       and counting == old counter
       and given.size <= lines.size
-      and are_requests_of(given, lines[..given.size], skips_bad)
-      and (given.size == lines.size or not is_passable(lines[given.size], skips_bad))
+      and are_requests_of(given, lines[..given.size], leaves_out_bad)
+      and (given.size == lines.size or not lets_training_go_on(lines[given.size], leaves_out_bad))
   }
 
   claim if fails BadLine(_) {
@@ -202,16 +205,16 @@ fn handle_lines(
   claim if fails BadLine(bad) {
     any at, line in lines {
       is_fault_of(line, bad)
-        and not is_passable(line, skips_bad)
-        and every earlier in lines[..at] { is_passable(earlier, skips_bad) }
+        and not lets_training_go_on(line, leaves_out_bad)
+        and every earlier in lines[..at] { lets_training_go_on(earlier, leaves_out_bad) }
     }
   }
 
-  Parsed { requests, bad } = parse_lines(lines, skips_bad)
+  Parsed { requests, bad } = parse_lines(lines, leaves_out_bad)
   spec handled = requests
-  handle_requests(edit store, requests, skips_bad, edit to_skip, edit counter)
+  handle_requests(edit store, requests, leaves_out_bad, edit to_skip, edit counter)
   if bad is some(line) { fail line }
-  proof every_question_is_owed(handled, lines, old to_skip, skips_bad)
+  proof every_question_is_owed(handled, lines, old to_skip, leaves_out_bad)
   proof_only(handled)
 }
 
@@ -244,7 +247,7 @@ pub fn train(
   take reader: io.Reader,
   edit store: Store,
   resume_after: EventCount?,
-  skips_bad: Bool,
+  leaves_out_bad: Bool,
 ) -> ProofOnly<Transcript> {
   proved require reader.position() == 0, reader.end == system.no_limit
   spec name = (old reader).name
@@ -266,7 +269,7 @@ pub fn train(
     or LineReader.next_group failed _
   claim if fails Gap(_) { identical(store.model, start) }
   claim if succeeds {
-    are_requests_of(result.requests, result.lines, skips_bad)
+    are_requests_of(result.requests, result.lines, leaves_out_bad)
       and identical(store.model, model_after(start, result.requests, start.event_count - after))
       and count_after(first, result.requests, start.event_count - after).is_at(store.tally)
   }
@@ -276,10 +279,10 @@ pub fn train(
     store.tally.total == old store.tally.total + result.lines.count(line => not is_good(line))
   }
 
-  claim skips_bad or store.tally.total == old store.tally.total
+  claim leaves_out_bad or store.tally.total == old store.tally.total
 
-  // A feeder can pair its questions with the answers, whatever is left out or passed over.
-  claim if succeeds and skips_bad {
+  // A feeder can pair its questions with the answers, whatever is left out or skipped.
+  claim if succeeds and leaves_out_bad {
     answer.calls.size == result.lines.count(line => is_asking(line))
   }
 
@@ -289,9 +292,9 @@ pub fn train(
 
   // Each group of lines is handled once, before the next is read, from where the last one left off.
   claim if succeeds { handle_lines.calls.size == LineReader.next_group.calls.size }
-  claim before handle_lines(current, lines, is_skipping, to_skip, counter) {
+  claim before handle_lines(current, lines, is_leaving_out, to_skip, counter) {
     handle_lines.calls.size + 1 == LineReader.next_group.calls.size
-      and is_skipping == skips_bad
+      and is_leaving_out == leaves_out_bad
       and (last LineReader.next_group returned group and lines == group)
       and is_as_left(current.model, to_skip, start, after)
       and is_counter_as_left(counter, first)
@@ -318,23 +321,24 @@ pub fn train(
 
     invariant handle_lines.calls.size == LineReader.next_group.calls.size
     invariant is_as_left(store.model, to_skip, start, after) and is_counter_as_left(counter, first)
-    invariant are_requests_of(requests, source.lines, skips_bad)
+    invariant are_requests_of(requests, source.lines, leaves_out_bad)
     invariant identical(store.model, model_after(start, requests, known - after))
     invariant to_skip == max(known - after - events_in(requests).size, 0)
     invariant counter.count() == count_after(first, requests, known - after)
     invariant counter.tally == store.tally
-    invariant skips_bad or store.tally.total == old store.tally.total
-    invariant if skips_bad {
+    invariant leaves_out_bad or store.tally.total == old store.tally.total
+    invariant if leaves_out_bad {
       answer.calls.size == source.lines.count(line => is_asking(line))
     }
 
-    handled = handle_lines(edit store, source.next_group(), skips_bad, edit to_skip, edit counter)
+    handled =
+      handle_lines(edit store, source.next_group(), leaves_out_bad, edit to_skip, edit counter)
     proof groups_add_up(start, requests, handled, known - after)
     proof counts_add_up(first, requests, handled, known - after)
     spec requests += handled
   }
 
-  proof new_lines_are_counted(first, requests, source.lines, skips_bad)
+  proof new_lines_are_counted(first, requests, source.lines, leaves_out_bad)
 
   proof_only(Transcript { lines: source.lines, requests })
 }
@@ -364,7 +368,7 @@ pub proof fn resuming_counts_once(start: Tally, saved: Tally, done: [Request], r
   claim count_after(resumed, done + rest, skipped) == count_after(first, done + rest, 0)
 
   new_input_leaves(first, done)
-  repeats_are_passed(resumed, done, skipped)
+  repeats_are_used_up(resumed, done, skipped)
   counts_add_up(first, done, rest, 0)
 }
 

@@ -59,13 +59,13 @@ pub fn Counter.resuming(tally: Tally, skipped: Int) -> Counter {
   Counter { tally, repeats: if is_leading { tally.leading } else { tally.since_event }, is_leading }
 }
 
-pub fn Counter.pass_event(edit self) {
+pub fn Counter.note_event(edit self) {
   claim @count() == (old self).count().after_event()
 
   self = Counter { tally: Tally { total: @tally.total }, repeats: 0, is_leading: false }
 }
 
-pub fn Counter.pass_bad_line(edit self) {
+pub fn Counter.note_bad_line(edit self) {
   claim @count() == (old self).count().after_bad_line()
 
   if @repeats > 0 {

@@ -12,7 +12,7 @@ pub type Request =
   | learn(Event)
   | score(List<Feature>)
   | blank
-  | left_out(line_number: Int, field: BadField, is_question: Bool)  // a bad line that's passed over
+  | left_out(line_number: Int, field: BadField, is_question: Bool)
 
 pub table Problem | message: Str {
   bad_label       | "the label must be 0 or 1"

@@ -29,7 +29,7 @@ test "--after skips the questions among the events that it skips" with scenarios
   })
 }
 
-test "with --skip-bad, a question that's left out or passed over gets none" with scenarios {
+test "with --skip-bad, a question that's left out or skipped gets none" with scenarios {
   input = "? price=1\n? ad=x\n1 ad=1\n?price=1\n? ad=1\n"
   with_tool(() => {
     _ = output_of("init m --slots 16 --rate 0.5")

@@ -137,7 +137,7 @@ test "a resumed run agrees with a slow model, however its input arrives" (
   rest: Steps,
   chunk_size: ChunkSize,
   ends_badly: Bool,
-  skips_bad: Bool,
+  leaves_out_bad: Bool,
 ) with scenarios {
   set_time_limit(120s)
   var slow = SlowModel { kind }, lines = List<Text>(), answers = ""
@@ -147,21 +147,21 @@ test "a resumed run agrees with a slow model, however its input arrives" (
         lines.push("{Int(is_positive)}{features_text(terms)}\r\n")
         slow.learn(is_positive, terms)
 
-        // The questions before a skipped event are passed over.
+        // The questions before a skipped event are skipped too.
         if at < done.size {
-          answers = if skips_bad { "none\n".repeat(answers.lines().size) } else { "" }
+          answers = if leaves_out_bad { "none\n".repeat(answers.lines().size) } else { "" }
         }
       }
       :question(terms) => {
         lines.push("?{features_text(terms)}\n")
         answers.add("{slow.score(terms)}\n")
       }
-      :bad(is_question, terms) if skips_bad => {
+      :bad(is_question, terms) if leaves_out_bad => {
         lines.push("{if is_question { "?" } else { "1" }}{features_text(terms)} price=NULL\n")
         slow.bad_lines += 1
         if is_question { answers.add("none\n") }
       }
-      :unspaced_question(terms) if skips_bad => {
+      :unspaced_question(terms) if leaves_out_bad => {
         lines.push("?price=1{features_text(terms)}\n")
         slow.bad_lines += 1
         answers.add("none\n")
@@ -170,7 +170,7 @@ test "a resumed run agrees with a slow model, however its input arrives" (
     }
   }
 
-  (option, last_line, fault) = if skips_bad {
+  (option, last_line, fault) = if leaves_out_bad {
     (" --skip-bad", "? a", " has no newline")
   } else {
     ("", "? a\n", ", field 2 ")

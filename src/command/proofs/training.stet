@@ -1,24 +1,34 @@
 // Lemmas for the claims about training.
 part of training
 
-proof fn questions_stay(requests: [Request], count: Int, skipped: Int, skips_bad: Bool) {
+proof fn questions_stay(requests: [Request], count: Int, skipped: Int, leaves_out_bad: Bool) {
   require 0 <= count <= requests.size
-  claim questions_in(requests[..count], skipped, skips_bad)
-    .is_prefix_of(questions_in(requests, skipped, skips_bad))
+  claim questions_in(requests[..count], skipped, leaves_out_bad)
+    .is_prefix_of(questions_in(requests, skipped, leaves_out_bad))
 
   if count < requests.size {
-    questions_stay(requests[..requests.size - 1], count, skipped, skips_bad)
+    questions_stay(requests[..requests.size - 1], count, skipped, leaves_out_bad)
   }
 }
 
-proof fn every_question_is_owed(requests: [Request], lines: [Line], skipped: Int, skips_bad: Bool) {
-  require are_requests_of(requests, lines, skips_bad)
-  claim if skips_bad {
-    questions_in(requests, skipped, skips_bad).size == lines.count(line => is_asking(line))
+proof fn every_question_is_owed(
+  requests: [Request],
+  lines: [Line],
+  skipped: Int,
+  leaves_out_bad: Bool,
+) {
+  require are_requests_of(requests, lines, leaves_out_bad)
+  claim if leaves_out_bad {
+    questions_in(requests, skipped, leaves_out_bad).size == lines.count(line => is_asking(line))
   }
 
   if lines.size > 0 {
-    every_question_is_owed(requests[..lines.size - 1], lines[..lines.size - 1], skipped, skips_bad)
+    every_question_is_owed(
+      requests[..lines.size - 1],
+      lines[..lines.size - 1],
+      skipped,
+      leaves_out_bad,
+    )
   }
 }
 
@@ -52,8 +62,13 @@ proof fn counts_add_up(start: Count, first: [Request], second: [Request], skippe
   }
 }
 
-proof fn new_lines_are_counted(start: Count, requests: [Request], lines: [Line], skips_bad: Bool) {
-  require are_requests_of(requests, lines, skips_bad)
+proof fn new_lines_are_counted(
+  start: Count,
+  requests: [Request],
+  lines: [Line],
+  leaves_out_bad: Bool,
+) {
+  require are_requests_of(requests, lines, leaves_out_bad)
 
   spec end = count_after(start, requests, 0)
   claim if start.repeats == 0 {
@@ -61,7 +76,12 @@ proof fn new_lines_are_counted(start: Count, requests: [Request], lines: [Line],
   }
 
   if lines.size > 0 {
-    new_lines_are_counted(start, requests[..lines.size - 1], lines[..lines.size - 1], skips_bad)
+    new_lines_are_counted(
+      start,
+      requests[..lines.size - 1],
+      lines[..lines.size - 1],
+      leaves_out_bad,
+    )
   }
 }
 
@@ -84,14 +104,14 @@ proof fn new_input_leaves(start: Count, requests: [Request]) {
   if requests.size > 0 { new_input_leaves(start, requests[..requests.size - 1]) }
 }
 
-proof fn repeats_are_passed(start: Count, requests: [Request], skipped: Int) {
-  spec passed = if events_in(requests).size == skipped { trailing(requests) } else { 0 }
+proof fn repeats_are_used_up(start: Count, requests: [Request], skipped: Int) {
+  spec used = if events_in(requests).size == skipped { trailing(requests) } else { 0 }
 
-  require events_in(requests).size <= skipped, passed <= start.repeats
+  require events_in(requests).size <= skipped, used <= start.repeats
 
-  claim count_after(start, requests, skipped) == Count { ..start, repeats: start.repeats - passed }
+  claim count_after(start, requests, skipped) == Count { ..start, repeats: start.repeats - used }
 
   if requests.size > 0 {
-    repeats_are_passed(start, requests[..requests.size - 1], skipped)
+    repeats_are_used_up(start, requests[..requests.size - 1], skipped)
   }
 }
