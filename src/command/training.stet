@@ -21,184 +21,138 @@ import ./parsing {
 // The input follows events that the model doesn't have.
 pub data Gap { known: Int, after: Int }
 
+// What a run keeps from one group of lines to the next.
+type Run {
+  leaves_out_bad: Bool,
+  to_skip: EventCount,  // how many of the next events the model has learned already
+  counter: Counter,
+}
+
+fn Run.new(store: Store, resume_after: EventCount?, leaves_out_bad: Bool) -> Run fails Gap {
+  known = store.model.event_count
+  after = resume_after
+    else return Run { leaves_out_bad, to_skip: 0, counter: Counter.for_new_input(store.tally) }
+
+  if after > known { fail Gap { known, after } }
+  to_skip = known - after
+  Run { leaves_out_bad, to_skip, counter: Counter.resuming(store.tally, to_skip) }
+}
+
+// A question that's left out or skipped has no score.
+type Answer = score(List<Feature>) | no_score
+
+// Adds an event to the batch, or counts a bad line. Returns the answer that's owed, if there is
+// one.
+fn Run.take_in(edit self, take request: Request, edit batch: List<Event>) -> Answer? {
+  is_skipping = @to_skip > 0
+  match take request {
+    :blank => none
+    :learn(event) => {
+      if is_skipping {
+        @to_skip -= 1
+      } else {
+        batch.push(event)
+        @counter.note_event()
+      }
+
+      none
+    }
+
+    // While events are being skipped, the model is further on than the one that was asked.
+    :score(_) if is_skipping => if @leaves_out_bad { :no_score } else { none }
+    :score(features) => :score(features)
+    :left_out(number, field, is_question) => {
+      messages.print(BadLine { number, reason: :field(field) }.message())
+      if not is_skipping { @counter.note_bad_line() }
+      if is_question { :no_score } else { none }
+    }
+  }
+}
+
 // It takes the store, whose model only has events once they're saved, and not just any model.
-// A question that's bad, or that's skipped, has no features.
-fn answer(store: Store, features: [Feature]?) {
+fn answer(store: Store, owed: Answer) {
   claim if succeeds {
-    if features is some(asked) {
-      io.printed() == "{store.model.score(asked)}\n".bytes
-    } else {
-      io.printed() == "none\n".bytes
+    match owed {
+      :score(features) => io.printed() == "{store.model.score(features)}\n".bytes
+      :no_score => io.printed() == "none\n".bytes
     }
   }
 
-  io.write_stdout(if features is some(asked) { "{store.model.score(asked)}\n" } else { "none\n" })
+  io.write_stdout(if owed is :score(asked) { "{store.model.score(asked)}\n" } else { "none\n" })
 }
 
-// Learns the events, answers the questions and counts the bad lines, once `to_skip` events have
-// been skipped.
-fn handle_requests(
-  edit store: Store,
-  take requests: List<Request>,
-  leaves_out_bad: Bool,
-  edit to_skip: EventCount,
-  edit counter: Counter,
-) {
-  proved require counter.tally == store.tally
+// Takes in each request, and saves the batch before each answer and at the end.
+fn Run.handle_requests(edit self, edit store: Store, take requests: List<Request>) {
+  proved require @counter.tally == store.tally
   spec given = old requests
-  spec start = old store.model
-  spec skipped = old to_skip
-  spec first = (old counter).count()
-  spec questions = questions_in(given, skipped, leaves_out_bad)
-  claim if succeeds {
-    identical(store.model, model_after(start, given, skipped))
-      and to_skip == max(skipped - events_in(given).size, 0)
-      and counter.count() == count_after(first, given, skipped)
-      and counter.tally == store.tally
-  }
-
-  claim if every request in given { request is not :left_out(_, _, _) } {
-    store.tally.total == old store.tally.total
-  }
+  spec start = (old self).progress(old store.model)
+  claim if succeeds { @has_saved(store, start.after(given)) }
+  claim if has_none_left_out(given) { store.tally.total == old store.tally.total }
 
   // If the disk or the output fails, what's been learned and counted is still a start of the input.
   claim if fails { Store.learn failed _ or io.write_stdout failed _ }
-  claim any count in 0..=given.size {
-    identical(store.model, model_after(start, given[..count], skipped))
-      and count_after(first, given[..count], skipped).is_at(store.tally)
-  }
+  claim any count in 0..=given.size { start.after(given[..count]).is_in(store) }
 
   // Each question is answered in its turn, when just the events before it have been saved.
-  claim before answer(current, features) {
-    questions.get(answer.calls.size) is some(at)
-      and (if given[at] is :score(asked) and events_in(given[..at]).size >= skipped {
-        identical(features, some(asked))
-      } else {
-        features is none
-      })
-      and identical(current.model, model_after(start, given[..at], skipped))
+  claim before answer(current, owed) {
+    start.is_right_answer(given, answer.calls.size, current.model, owed)
   }
 
-  claim if succeeds { answer.calls.size == questions.size }
+  claim if succeeds { answer.calls.size == start.questions(given).size }
 
   var batch = List<Event>()
   for at, request in take requests {
-    invariant to_skip == max(skipped - events_in(given[..at]).size, 0)
-    invariant identical(trained_on(store.model, batch), model_after(start, given[..at], skipped))
-    invariant answer.calls.size == questions_in(given[..at], skipped, leaves_out_bad).size
+    // The run is ahead of the store, by the batch and the bad lines among it.
+    invariant identical(@progress(trained_on(store.model, batch)), start.after(given[..at]))
+    invariant answer.calls.size == start.questions(given[..at]).size
 
-    // The counter runs ahead of the store's tally, as the batch does of its model.
-    invariant counter.count() == count_after(first, given[..at], skipped)
-
-    match take request {
-      :blank => {}
-      :learn(event) => if to_skip > 0 {
-        to_skip -= 1
-      } else {
-        batch.push(event)
-        counter.note_event()
-      }
-
-      // While events are being skipped, the model is further on than the one that was asked.
-      :score(features) => if to_skip == 0 or leaves_out_bad {
-        proof questions_stay(given, at + 1, skipped, leaves_out_bad)
-        store.learn(replace(edit batch, []), counter.tally)
-        answer(store, if to_skip == 0 { some(features) } else { none })
-      }
-      :left_out(number, field, is_question) => {
-        messages.print(BadLine { number, reason: :field(field) }.message())
-        if to_skip == 0 { counter.note_bad_line() }
-        if is_question {
-          proof questions_stay(given, at + 1, skipped, leaves_out_bad)
-          store.learn(replace(edit batch, []), counter.tally)
-          answer(store, none)
-        }
-      }
+    if @take_in(request, edit batch) is some(owed) {
+      prove identical(@progress(trained_on(store.model, batch)), start.after(given[..at + 1]))
+      proof questions_stay(given, at + 1, start.to_skip, start.leaves_out_bad)
+      store.learn(replace(edit batch, []), @counter.tally)
+      answer(store, owed)
     }
   }
 
-  store.learn(batch, counter.tally)
+  store.learn(batch, @counter.tally)
 }
 
 // Handles every line up to the first that stops training.
-fn handle_lines(
-  edit store: Store,
-  lines: [Line],
-  leaves_out_bad: Bool,
-  edit to_skip: EventCount,
-  edit counter: Counter,
-) -> ProofOnly<List<Request>> {
-  proved require counter.tally == store.tally
-  claim succeeds or fails BadLine or handle_requests failed _
+fn Run.handle_lines(edit self, edit store: Store, lines: [Line]) -> ProofOnly<List<Request>> {
+  proved require @counter.tally == store.tally
+  spec start = (old self).progress(old store.model)
+  spec leaves_out_bad = start.leaves_out_bad
+  claim succeeds or fails BadLine or Run.handle_requests failed _
   claim if succeeds {
-    are_requests_of(result, lines, leaves_out_bad)
-      and identical(store.model, model_after(old store.model, result, old to_skip))
-      and to_skip == max(old to_skip - events_in(result).size, 0)
-      and counter.count() == count_after((old counter).count(), result, old to_skip)
-      and counter.tally == store.tally
+    are_requests_of(result, lines, leaves_out_bad) and @has_saved(store, start.after(result))
   }
 
   claim leaves_out_bad or store.tally.total == old store.tally.total
-  claim if succeeds and leaves_out_bad { answer.calls.size == lines.count(line => is_asking(line)) }
+  claim if succeeds and leaves_out_bad { answer.calls.size == question_count(lines) }
 
   // All of those lines are handled, just once, even if they're only questions and change no weight.
-  claim never uses Stdout except [handle_requests]
-  claim handle_requests.calls.size == 1
-  claim before handle_requests(current, given, is_leaving_out, skipped, counting) {
-    identical(current.model, old store.model)
-      and is_leaving_out == leaves_out_bad
-      and skipped == old to_skip
-      and counting == old counter
-      and given.size <= lines.size
-      and are_requests_of(given, lines[..given.size], leaves_out_bad)
-      and (given.size == lines.size or not lets_training_go_on(lines[given.size], leaves_out_bad))
+  claim never uses Stdout except [Run.handle_requests]
+  claim Run.handle_requests.calls.size == 1
+  claim before Run.handle_requests(run, current, given) {
+    identical(run.progress(current.model), start)
+      and are_requests_until_stop(given, lines, leaves_out_bad)
   }
 
+  // A bad line that stops training is the first such, and just the lines before it are saved.
+  claim if fails BadLine(bad) { is_first_stop(bad, lines, leaves_out_bad) }
   claim if fails BadLine(_) {
     any parse_lines(given, _) returned parsed {
-      identical(given, lines)
-        and identical(store.model, model_after(old store.model, parsed.requests, old to_skip))
-        and count_after((old counter).count(), parsed.requests, old to_skip).is_at(store.tally)
+      identical(given, lines) and start.after(parsed.requests).is_in(store)
     }
   }
 
-  claim if fails BadLine(bad) {
-    any at, line in lines {
-      is_fault_of(line, bad)
-        and not lets_training_go_on(line, leaves_out_bad)
-        and every earlier in lines[..at] { lets_training_go_on(earlier, leaves_out_bad) }
-    }
-  }
-
-  Parsed { requests, bad } = parse_lines(lines, leaves_out_bad)
+  Parsed { requests, bad } = parse_lines(lines, @leaves_out_bad)
   spec handled = requests
-  handle_requests(edit store, requests, leaves_out_bad, edit to_skip, edit counter)
+  @handle_requests(edit store, requests)
   if bad is some(line) { fail line }
-  proof every_question_is_owed(handled, lines, old to_skip, leaves_out_bad)
+  proof every_question_is_owed(handled, lines, start.to_skip, leaves_out_bad)
   proof_only(handled)
 }
-
-// Whether `model` and `to_skip` are as the last group left them, or else as the run began.
-spec fn is_as_left(model: Model, to_skip: Int, start: Model, after: Int) -> Bool {
-  if handle_lines called {
-    last handle_lines(latest, _, _, left, _) returned _
-      and identical(model, latest.model)
-      and to_skip == left
-  } else {
-    identical(model, start) and to_skip == start.event_count - after
-  }
-}
-
-spec fn is_counter_as_left(counter: Counter, first: Count) -> Bool {
-  if handle_lines called {
-    last handle_lines(_, _, _, _, left) returned _ and counter == left
-  } else {
-    counter.count() == first
-  }
-}
-
-// What a whole input asked for.
-pub spec data Transcript { lines: List<Line>, requests: List<Request> }
 
 // The input follows the model's first `resume_after` events. Whatever has been learned beyond those
 // is taken to be the start of this input, from a run that was interrupted. Without `resume_after`,
@@ -211,27 +165,25 @@ pub fn train(
 ) -> ProofOnly<Transcript> {
   proved require reader.position() == 0, reader.end == system.no_limit
   spec name = (old reader).name
-  spec start = old store.model
-  spec after = resume_after else start.event_count
-  spec first = if resume_after is none {
-    Counter.for_new_input(old store.tally).count()
-  } else {
-    Counter.resuming(old store.tally, max(start.event_count - after, 0)).count()
-  }
-
+  spec start = starting_progress(old store, resume_after, leaves_out_bad)
   claim never uses Stdout except [answer]
-  claim never uses Stdout except [handle_lines]
-  claim (fails Gap) == (after > start.event_count)
+  claim never uses Stdout except [Run.handle_lines]
+  claim (fails Gap) == (resume_after is some(after) and after > start.model.event_count)
+  claim if fails Gap(_) { identical(store.model, start.model) }
   claim succeeds
     or fails Gap
     or Store.learn failed _
-    or handle_lines failed _
+    or Run.handle_lines failed _
     or LineReader.next_group failed _
-  claim if fails Gap(_) { identical(store.model, start) }
+
+  // A run that finishes has read the whole input, and saved what that asks for.
+  claim every contents: List<u8> {
+    if succeeds and io.holds(name, contents) { are_lines_of(result.lines, contents) }
+  }
+
   claim if succeeds {
     are_requests_of(result.requests, result.lines, leaves_out_bad)
-      and identical(store.model, model_after(start, result.requests, start.event_count - after))
-      and count_after(first, result.requests, start.event_count - after).is_at(store.tally)
+      and start.after(result.requests).is_in(store)
   }
 
   // Each bad line of a new input adds one to the count, and nothing else does.
@@ -242,34 +194,24 @@ pub fn train(
   claim leaves_out_bad or store.tally.total == old store.tally.total
 
   // A feeder can pair its questions with the answers, whatever is left out or skipped.
-  claim if succeeds and leaves_out_bad {
-    answer.calls.size == result.lines.count(line => is_asking(line))
-  }
-
-  claim every contents: List<u8> {
-    if succeeds and io.holds(name, contents) { are_lines_of(result.lines, contents) }
-  }
+  claim if succeeds and leaves_out_bad { answer.calls.size == question_count(result.lines) }
 
   // Each group of lines is handled once, before the next is read, from where the last one left off.
-  claim if succeeds { handle_lines.calls.size == LineReader.next_group.calls.size }
-  claim before handle_lines(current, lines, is_leaving_out, to_skip, counter) {
-    handle_lines.calls.size + 1 == LineReader.next_group.calls.size
-      and is_leaving_out == leaves_out_bad
-      and (last LineReader.next_group returned group and lines == group)
-      and is_as_left(current.model, to_skip, start, after)
-      and is_counter_as_left(counter, first)
+  claim if succeeds {
+    Run.handle_lines.calls.size == LineReader.next_group.calls.size
   }
 
-  known = store.model.event_count
-  var to_skip: EventCount = 0, counter = Counter.for_new_input(store.tally)
-  if resume_after is some(count) {
-    if count > known { fail Gap { known, after: count } }
-    to_skip = known - count
-    counter = Counter.resuming(store.tally, to_skip)
+  claim before Run.handle_lines(run, current, lines) {
+    Run.handle_lines.calls.size + 1 == LineReader.next_group.calls.size
+      and (last LineReader.next_group returned group and lines == group)
+      and run.leaves_out_bad == leaves_out_bad
+      and is_as_left(run.progress(current.model), start)
   }
+
+  var run = Run(store, resume_after, leaves_out_bad)
 
   // If the last input had only bad lines, a crash mustn't leave them looking like this one's.
-  store.learn([], counter.tally)
+  store.learn([], run.counter.tally)
 
   var source = LineReader(reader)
   spec var requests = List<Request>()
@@ -279,26 +221,20 @@ pub fn train(
       if io.holds(name, contents) { source.is_reading(contents) }
     }
 
-    invariant handle_lines.calls.size == LineReader.next_group.calls.size
-    invariant is_as_left(store.model, to_skip, start, after) and is_counter_as_left(counter, first)
+    invariant Run.handle_lines.calls.size == LineReader.next_group.calls.size
+    invariant is_as_left(run.progress(store.model), start)
     invariant are_requests_of(requests, source.lines, leaves_out_bad)
-    invariant identical(store.model, model_after(start, requests, known - after))
-    invariant to_skip == max(known - after - events_in(requests).size, 0)
-    invariant counter.count() == count_after(first, requests, known - after)
-    invariant counter.tally == store.tally
+    invariant run.has_saved(store, start.after(requests))
     invariant leaves_out_bad or store.tally.total == old store.tally.total
-    invariant if leaves_out_bad {
-      answer.calls.size == source.lines.count(line => is_asking(line))
-    }
+    invariant if leaves_out_bad { answer.calls.size == question_count(source.lines) }
 
-    handled =
-      handle_lines(edit store, source.next_group(), leaves_out_bad, edit to_skip, edit counter)
-    proof groups_add_up(start, requests, handled, known - after)
-    proof counts_add_up(first, requests, handled, known - after)
+    handled = run.handle_lines(edit store, source.next_group())
+    proof groups_add_up(start.model, requests, handled, start.to_skip)
+    proof counts_add_up(start.count, requests, handled, start.to_skip)
     spec requests += handled
   }
 
-  proof new_lines_are_counted(first, requests, source.lines, leaves_out_bad)
+  proof new_lines_are_counted(start.count, requests, source.lines, leaves_out_bad)
 
   proof_only(Transcript { lines: source.lines, requests })
 }

@@ -14,8 +14,14 @@ spec fn model_after(start: Model, requests: [Request], skipped: Int) -> Model {
   trained_on(start, given[skipped.clamp(0, given.size)..])
 }
 
+spec fn has_none_left_out(requests: [Request]) -> Bool {
+  every request in requests { request is not :left_out(_, _, _) }
+}
+
 // The count once `requests` have been handled, apart from those up to the first `skipped` events.
 spec fn count_after(start: Count, requests: [Request], skipped: Int) -> Count {
+  claim if has_none_left_out(requests) { result.total == start.total }
+
   last = requests.last() else return start
   earlier = requests[..requests.size - 1]
   count = count_after(start, earlier, skipped)
@@ -42,6 +48,98 @@ spec fn questions_in(requests: [Request], skipped: Int, leaves_out_bad: Bool) ->
     earlier
   }
 }
+
+spec fn question_count(lines: [Line]) -> Int { lines.count(line => is_asking(line)) }
+
+// Whether these are the requests of all the lines before the first that stops training.
+spec fn are_requests_until_stop(requests: [Request], lines: [Line], leaves_out_bad: Bool) -> Bool {
+  requests.size <= lines.size
+    and are_requests_of(requests, lines[..requests.size], leaves_out_bad)
+    and (requests.size == lines.size
+      or not lets_training_go_on(lines[requests.size], leaves_out_bad))
+}
+
+// Whether `bad` is what's wrong with the first line that stops training.
+spec fn is_first_stop(bad: BadLine, lines: [Line], leaves_out_bad: Bool) -> Bool {
+  any at, line in lines {
+    is_fault_of(line, bad)
+      and not lets_training_go_on(line, leaves_out_bad)
+      and every earlier in lines[..at] { lets_training_go_on(earlier, leaves_out_bad) }
+  }
+}
+
+// All of a run's state at some point in its input.
+spec data Progress { model: Model, leaves_out_bad: Bool, to_skip: Int, count: Count }
+
+spec fn starting_progress(store: Store, resume_after: Int?, leaves_out_bad: Bool) -> Progress {
+  to_skip = if resume_after is some(after) { max(store.model.event_count - after, 0) } else { 0 }
+  count = if resume_after is none {
+    Counter.for_new_input(store.tally).count()
+  } else {
+    Counter.resuming(store.tally, to_skip).count()
+  }
+
+  Progress { model: store.model, leaves_out_bad, to_skip, count }
+}
+
+spec fn Progress.after(self, requests: [Request]) -> Progress {
+  Progress {
+    model: model_after(@model, requests, @to_skip),
+    leaves_out_bad: @leaves_out_bad,
+    to_skip: max(@to_skip - events_in(requests).size, 0),
+    count: count_after(@count, requests, @to_skip),
+  }
+}
+
+// Whether the store has just this model and this count.
+spec fn Progress.is_in(self, store: Store) -> Bool {
+  identical(store.model, @model) and @count.is_at(store.tally)
+}
+
+spec fn Progress.questions(self, requests: [Request]) -> [Int] {
+  questions_in(requests, @to_skip, @leaves_out_bad)
+}
+
+// Whether `owed`, by `model`, is the right answer to give once `answered` questions have had
+// theirs.
+spec fn Progress.is_right_answer(
+  self,
+  requests: [Request],
+  answered: Int,
+  model: Model,
+  owed: Answer,
+) -> Bool {
+  at = @questions(requests).get(answered) else return false
+  turn = @after(requests[..at])
+  identical(model, turn.model)
+    and if requests[at] is :score(asked) and turn.to_skip == 0 {
+      owed is :score(features) and identical(features, asked)
+    } else {
+      owed is :no_score
+    }
+}
+
+spec fn Run.progress(self, model: Model) -> Progress {
+  Progress { model, leaves_out_bad: @leaves_out_bad, to_skip: @to_skip, count: @counter.count() }
+}
+
+// Whether the run has got this far, and has nothing that isn't in the store.
+spec fn Run.has_saved(self, store: Store, progress: Progress) -> Bool {
+  identical(@progress(store.model), progress) and @counter.tally == store.tally
+}
+
+// Whether a run is as the last group of lines left it, or else as it began.
+spec fn is_as_left(progress: Progress, start: Progress) -> Bool {
+  if Run.handle_lines called {
+    last Run.handle_lines(run, latest, _) returned _
+      and identical(progress, run.progress(latest.model))
+  } else {
+    identical(progress, start)
+  }
+}
+
+// What a whole input asked for.
+pub spec data Transcript { lines: List<Line>, requests: List<Request> }
 
 // Whichever start of an input an interrupted run had learned, giving `train` all of it again, with
 // --after the count from before that run, leaves the model of a run that was never interrupted.

@@ -19,7 +19,7 @@ proof fn every_question_is_owed(
 ) {
   require are_requests_of(requests, lines, leaves_out_bad)
   claim if leaves_out_bad {
-    questions_in(requests, skipped, leaves_out_bad).size == lines.count(line => is_asking(line))
+    questions_in(requests, skipped, leaves_out_bad).size == question_count(lines)
   }
 
   if lines.size > 0 {
