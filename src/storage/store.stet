@@ -9,9 +9,9 @@ import model/bad_lines { Tally }
 import model/events { Event }
 import model/logistic { Model, Settings, trained_on }
 import server/wal
-import ./new_log { HeldNotes, WithoutServerNames }
-import ./own_files { OwnFiles, PlainFs }
+import ./own_files { OwnFiles }
 import ./records { Record, Replay, last_tally, replayed }
+import ./wal_workarounds { CheckedDisk, HeldNotes, PlainFs, WithoutServerNames }
 
 const log_name = "model"
 const log_files: List<Text> = ["{log_name}.0", "{log_name}.1"]
@@ -190,7 +190,9 @@ pub fn open(folder: Path, snapshot_bytes: Int) -> Store fails Failure {
   var files = OwnFiles(folder, log_files)
 
   // After a crash, opening and repairing copy the log from one file to the other.
-  var (log, replay) = with Fs = PlainFs {}, Disk = files { open_log(folder) } catch failure {
+  var (log, replay) = with Fs = PlainFs {}, Disk = CheckedDisk { files } {
+    open_log(folder)
+  } catch failure {
     files.check_in_place()
     fail failure
   }
@@ -198,7 +200,7 @@ pub fn open(folder: Path, snapshot_bytes: Int) -> Store fails Failure {
   model = replay.model else fail Failure.no_model
 
   // Otherwise we could report events as learned that a power failure would still take away.
-  is_repaired = with Disk = files { log.repair() }
+  is_repaired = with Disk = CheckedDisk { files } { log.repair() }
   files.check_after_save()
   if not is_repaired { fail Failure.disk("the disk has no room to recover the log") }
   log.set_checkpoint_size(snapshot_bytes)
@@ -264,7 +266,7 @@ pub fn Store.learn(edit self, batch: [Event], tally: Tally) fails Failure {
   @saved = proof_only(@saved + [:tallied_batch(batch, tally)])
   @tally = tally
   @model.learn_all(batch)
-  with Disk = @files {
+  with Disk = CheckedDisk { files: @files } {
     @log.checkpoint_if_due(put => {
       claim put_record.calls.size == 1
 
