@@ -3,18 +3,15 @@ pub module
 
 import backoff
 import error
-import io
 import system { Disk, Fs }
 import model/bad_lines { Tally }
 import model/events { Event }
 import model/logistic { Model, Settings, trained_on }
 import server/wal
+import ./model_folder { log_files, log_name }
 import ./own_files { OwnFiles }
 import ./records { Record, Replay, last_tally, replayed }
 import ./wal_workarounds { CheckedDisk, HeldNotes, PlainFs, WithoutServerNames }
-
-const log_name = "model"
-const log_files: List<Text> = ["{log_name}.0", "{log_name}.1"]
 
 pub type Failure =
   | not_folder
@@ -31,31 +28,6 @@ fn opening_failure(e: error.Error) -> Failure {
 }
 
 fn saving_failure(e: error.Error) -> Failure { :disk("saving failed: {e.operator_message()}") }
-
-// It's none if there's no such file.
-fn file_size(folder: Path, name: Str) -> Int? {
-  stat = io.stat("{folder}/{name}") catch e { fail Failure.disk(e.text()) }
-  if stat?.kind == :folder { fail Failure.name_taken(name) }
-  stat?.size
-}
-
-// A folder that can't be opened for another reason, as when it's missing, is left to the log.
-fn check_is_not_a_file(folder: Path) {
-  _ = io.Folder.open_to_read(folder) catch e {
-    if e.reason is :not_folder { fail Failure.not_folder }
-    return
-  }
-}
-
-// The log makes both of its files before it writes to either. If one has gone, opening the log
-// would make it again, and might then replay an old snapshot that a crash had left in the other.
-fn check_no_file_is_lost(folder: Path) {
-  for i in 0..2 {
-    is_written = (file_size(folder, log_files[i]) else 0) > 0
-    other = log_files[1 - i]
-    if is_written and file_size(folder, other) is none { fail Failure.lost_file(other) }
-  }
-}
 
 spec fn is_applied_once(record: [u8], answer: Bool) -> Bool {
   Replay.apply.calls.size == 1
@@ -102,8 +74,7 @@ pub fn create(folder: Path, settings: Settings) fails Failure {
     failure is not :no_model and (wal.BlockingLog.append never called or failure is :disk(_))
   }
 
-  check_is_not_a_file(folder)
-  check_no_file_is_lost(folder)
+  model_folder.check(folder)
   var notes = HeldNotes()
   with Log = edit notes, Fs = PlainFs {}, Disk = WithoutServerNames { folder } {
     var (log, replay) = open_log(folder)
@@ -142,8 +113,7 @@ pub fn load(folder: Path) -> Loaded fails Failure {
       and result.tally == last_tally(found.log)
   }
 
-  check_is_not_a_file(folder)
-  check_no_file_is_lost(folder)
+  model_folder.check(folder)
   replay = backoff.retry(
     () => read_log(folder),
     should_retry: e => e.cause is :busy,
@@ -181,11 +151,10 @@ pub fn open(folder: Path, snapshot_bytes: Int) -> Store fails Failure {
   claim if succeeds { last wal.BlockingLog.repair returned true }
   claim never uses files except [files.read, wal.open_blocking, wal.BlockingLog.repair]
 
-  check_is_not_a_file(folder)
-  check_no_file_is_lost(folder)
+  model_folder.check(folder)
 
   // Opening a log creates it, which a mistyped folder mustn't do.
-  if log_files.all(name => (file_size(folder, name) else 0) == 0) { fail Failure.no_model }
+  if not model_folder.has_written_file(folder) { fail Failure.no_model }
 
   var files = OwnFiles(folder, log_files)
 
