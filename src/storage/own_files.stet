@@ -3,7 +3,7 @@ import io
 import ./store { Failure }
 
 // It's held open, so that no new file can be given its identity.
-type OwnFile { name: Text, path: Path, held: io.File, size: Int }
+type OwnFile { name: Text, path: Path, held: io.File }
 
 fn OwnFile.new(folder: Path, name: Str) -> OwnFile fails Failure {
   path: Path = "{folder}/{name}"
@@ -11,11 +11,11 @@ fn OwnFile.new(folder: Path, name: Str) -> OwnFile fails Failure {
     fail if e.reason is :missing { Failure.moved_file(name) } else { Failure.disk(e.text()) }
   }
 
-  OwnFile { name, path, held, size: 0 }
+  OwnFile { name, path, held }
 }
 
-// Returns its size, if its name still leads to it.
-fn OwnFile.find(self) -> Int fails Failure {
+// Fails unless its name still leads to it.
+fn OwnFile.checked_size(self) -> Int fails Failure {
   // A link that can't be followed is described itself.
   (ours, named) = (@held.stat(), io.stat(@path) catch _ { io.stat_no_follow(@path) }) catch e {
     fail Failure.disk(e.text())
@@ -32,16 +32,31 @@ pub fn OwnFiles.new(folder: Path, names: [Text]) -> OwnFiles fails Failure {
 }
 
 pub fn OwnFiles.check_in_place(self) fails Failure {
-  for file in @files { _ = file.find() }
+  for file in @files { _ = file.checked_size() }
 }
 
-// Between saves, a change of size means that a file was replaced by writing over it, as `cp` does.
-pub fn OwnFiles.check_before_save(self) fails Failure {
-  for file in @files {
-    if file.find() != file.size { fail Failure.moved_file(file.name) }
+// What to report when the log has failed. A moved file makes it fail too, with a message about the
+// disk that would mislead the user, so any move is reported in place of that failure.
+pub fn OwnFiles.real_cause(self, take log_failure: Failure) -> Failure {
+  @check_in_place() catch failure { return failure }
+  log_failure
+}
+
+// Also notices a file that's written over between saves, as by `cp`, if that changes its size.
+pub type SaveChecker { pub readonly own: OwnFiles, sizes: List<Int> }
+
+// Notes the sizes as they are now, so the log has to have finished recovering.
+pub fn SaveChecker.new(take own: OwnFiles) -> SaveChecker fails Failure {
+  sizes = own.files.map(file => file.checked_size())
+  SaveChecker { own, sizes }
+}
+
+pub fn SaveChecker.check_before_save(self) fails Failure {
+  for i, file in @own.files {
+    if file.checked_size() != @sizes[i] { fail Failure.moved_file(file.name) }
   }
 }
 
-pub fn OwnFiles.check_after_save(edit self) fails Failure {
-  for edit file in @files { file.size = file.find() }
+pub fn SaveChecker.check_after_save(edit self) fails Failure {
+  for i, file in @own.files { @sizes[i] = file.checked_size() }
 }

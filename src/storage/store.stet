@@ -9,7 +9,7 @@ import model/events { Event }
 import model/logistic { Model, Settings, trained_on }
 import server/wal
 import ./model_folder { log_files, log_name }
-import ./own_files { OwnFiles }
+import ./own_files { OwnFiles, SaveChecker }
 import ./records { Record, Replay, last_tally, replayed }
 import ./wal_workarounds { CheckedDisk, HeldNotes, PlainFs, WithoutServerNames }
 
@@ -131,13 +131,29 @@ pub fn load(folder: Path) -> Loaded fails Failure {
 // A model that's open for training. While it is, no other process can train that model.
 pub unique type Store {
   log: wal.BlockingLog,
-  files: OwnFiles,
+  checker: SaveChecker,
   pub readonly model: Model,
   pub readonly tally: Tally,
   saved: ProofOnly<List<Record>>,  // the records that were replayed, and then those appended
 }
   // The model is never ahead of the log, or behind it.
   claim identical(some(@model), replayed(@saved)) and @tally == last_tally(@saved)
+
+// After a crash, opening a log can copy it from one file to the other, so its writes are checked.
+fn open_own_log(folder: Path, files: OwnFiles) -> (wal.BlockingLog, Replay) fails Failure {
+  with Fs = PlainFs {}, Disk = CheckedDisk { files } { open_log(folder) } catch failure {
+    fail files.real_cause(failure)
+  }
+}
+
+// Finishes recovering from a crash. Otherwise we could report events as learned that a power
+// failure would still take away.
+fn repair(edit log: wal.BlockingLog, files: OwnFiles) fails Failure {
+  is_repaired = with Disk = CheckedDisk { files } { log.repair() }
+  if not is_repaired {
+    fail files.real_cause(:disk("the disk has no room to recover the log"))
+  }
+}
 
 // A snapshot is due when the log has grown by `snapshot_bytes`, or by the size of the last snapshot
 // if that's more.
@@ -156,24 +172,13 @@ pub fn open(folder: Path, snapshot_bytes: Int) -> Store fails Failure {
   // Opening a log creates it, which a mistyped folder mustn't do.
   if not model_folder.has_written_file(folder) { fail Failure.no_model }
 
-  var files = OwnFiles(folder, log_files)
-
-  // After a crash, opening and repairing copy the log from one file to the other.
-  var (log, replay) = with Fs = PlainFs {}, Disk = CheckedDisk { files } {
-    open_log(folder)
-  } catch failure {
-    files.check_in_place()
-    fail failure
-  }
-
+  files = OwnFiles(folder, log_files)
+  var (log, replay) = open_own_log(folder, files)
   model = replay.model else fail Failure.no_model
-
-  // Otherwise we could report events as learned that a power failure would still take away.
-  is_repaired = with Disk = CheckedDisk { files } { log.repair() }
-  files.check_after_save()
-  if not is_repaired { fail Failure.disk("the disk has no room to recover the log") }
+  repair(edit log, files)
   log.set_checkpoint_size(snapshot_bytes)
-  Store { log, files, model, tally: replay.tally, saved: proof_only(replay.log) }
+  checker = SaveChecker(files)
+  Store { log, checker, model, tally: replay.tally, saved: proof_only(replay.log) }
 }
 
 // Claims can't name the calls of `put`, so they name this.
@@ -210,32 +215,31 @@ pub fn Store.learn(edit self, batch: [Event], tally: Tally) fails Failure {
   }
 
   // A batch only counts as saved if both files were the folder's own before it, and after it.
-  claim before wal.BlockingLog.append(_, _) { OwnFiles.check_before_save returned _ }
+  claim before wal.BlockingLog.append(_, _) { SaveChecker.check_before_save returned _ }
   claim if succeeds {
-    after wal.BlockingLog.append(_, _) returned _ { OwnFiles.check_after_save returned _ }
+    after wal.BlockingLog.append(_, _) returned _ { SaveChecker.check_after_save returned _ }
   }
 
   // Only the disk or a moved file can refuse a batch. The model is open and ours, so it's never
   // missing or busy.
   claim if fails {
     wal.BlockingLog.append failed _
-      or OwnFiles.check_before_save failed _
-      or OwnFiles.check_after_save failed _
+      or SaveChecker.check_before_save failed _
+      or SaveChecker.check_after_save failed _
   }
 
   claim if fails failure { failure is :disk(_) | :moved_file(_) }
 
   if batch.is_empty() and tally == @tally { return }
-  @files.check_before_save()
+  @checker.check_before_save()
   @log.append(records.batch_record(batch, tally)) catch e {
-    @files.check_in_place()
-    fail saving_failure(e)
+    fail @checker.own.real_cause(saving_failure(e))
   }
 
   @saved = proof_only(@saved + [:tallied_batch(batch, tally)])
   @tally = tally
   @model.learn_all(batch)
-  with Disk = CheckedDisk { files: @files } {
+  with Disk = CheckedDisk { files: @checker.own } {
     @log.checkpoint_if_due(put => {
       claim put_record.calls.size == 1
 
@@ -243,5 +247,5 @@ pub fn Store.learn(edit self, batch: [Event], tally: Tally) fails Failure {
     })
   }
 
-  @files.check_after_save()
+  @checker.check_after_save()
 }
