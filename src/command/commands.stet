@@ -4,9 +4,9 @@ pub module
 import io
 import model/logistic { Model }
 import storage/store
-import ./input { BadLine }
 import ./messages
 import ./options { Command, Train }
+import ./parsing { BadLine }
 import ./scoring
 import ./training
 
@@ -61,9 +61,7 @@ fn train(folder: Path, options: Train) {
   _ = training.train(reader, edit opened, options.after, options.skip_bad)
 
   total = opened.model.event_count
-  io.print_error(
-    "learned {(total - known).with_noun("event", "events")}, {total.with_commas()} in all"
-  )
+  messages.print_learned(total - known, total)
 }
 
 fn dispatch(command: Command) {
@@ -78,32 +76,6 @@ fn dispatch(command: Command) {
   }
 }
 
-fn describe_failure(failure: store.Failure) -> Text {
-  match failure {
-    :not_folder => "that path isn't a folder, since it's a file or leads through one"
-    :no_model => "there's no model in that folder, so make one with `trainer init`"
-    :exists => "there's already a model in that folder"
-    :busy => "the model is busy in another process"
-    :name_taken(name) => {
-      "the folder has a folder called {name}, but a model needs that name for a file"
-    }
-    :lost_file(name) => {
-      "the folder has lost {name}, which may have had the latest events. You can make an empty "
-        + "{name} to go on with what's left, but that works only if the other file holds the "
-        + "model. Otherwise you need to restore the folder from a backup"
-    }
-    :moved_file(name) => {
-      "training stopped, because {name} or its folder was renamed, removed or replaced"
-    }
-    :disk(message) => message
-  }
-}
-
-fn describe_io_failure(failure: io.Error) -> Text {
-  if failure.reason is not :changed { return failure.text() }
-  "\"{failure.path}\": the file changed while it was read"
-}
-
 fn report(exit_code: u8, message: Str) -> u8 {
   messages.print(message)
   exit_code
@@ -112,10 +84,10 @@ fn report(exit_code: u8, message: Str) -> u8 {
 pub fn run(command: Command) -> u8 {
   dispatch(command) catch e {
     return match e {
-      BadLine(line) => report(1, line.message())
-      training.Gap(gap) => report(2, "--after is {gap.after}, but the model is only at {gap.known}")
-      io.Error(failure) => report(2, describe_io_failure(failure))
-      store.Failure(failure) => report(3, describe_failure(failure))
+      BadLine(line) => report(1, messages.for_bad_line(line))
+      training.Gap(gap) => report(2, messages.for_gap(gap.after, gap.known))
+      io.Error(failure) => report(2, messages.for_io_failure(failure))
+      store.Failure(failure) => report(3, messages.for_store_failure(failure))
     }
   }
 

@@ -1,30 +1,9 @@
 // Reads lines in groups, as they arrive.
 import io
 import system
-import model/events { BadField }
 
 // Lines are counted from 1. Only the last one can lack its newline.
 pub data Line { number: Int, text: List<u8>, has_newline: Bool }
-
-pub type Reason = field(BadField) | no_newline
-pub data BadLine { number: Int, reason: Reason }
-
-const max_shown_bytes = 200
-
-fn shown_text(field: [u8]) -> Text {
-  if field.size <= max_shown_bytes { return field.utf8_lossy() }
-  "{field[..max_shown_bytes].trim_partial_char().utf8_lossy()}..."
-}
-
-pub fn BadLine.message(self) -> Text {
-  match @reason {
-    :field(field) => {
-      shown = shown_text(field.text)
-      "line {@number}, field {field.number} \"{shown}\": {field.problem.message}"
-    }
-    :no_newline => "line {@number} has no newline, so it may have been cut short"
-  }
-}
 
 const byte_order_mark: [u8] = [0xef, 0xbb, 0xbf]
 
@@ -80,7 +59,7 @@ type Splitter {
     @lines.is_empty() and @unfinished == @input
   }
 
-fn text_of(take raw: List<u8>) -> List<u8> {
+fn drop_byte_order_marks(take raw: List<u8>) -> List<u8> {
   claim result == unmarked(old raw)
 
   var start = 0
@@ -105,7 +84,7 @@ fn Splitter.extend_line(edit self, text: [u8]) {
 fn Splitter.end_line(edit self) -> Line {
   claim @input == old @input + ['\n'] and @lines == old @lines + [result]
 
-  text = text_of(replace(edit @unfinished, []))
+  text = drop_byte_order_marks(replace(edit @unfinished, []))
   @line_count += 1
   line = Line { number: @line_count, text, has_newline: true }
   @input = proof_only(@input + ['\n'])
@@ -135,7 +114,7 @@ fn Splitter.push(edit self, chunk: [u8]) -> List<Line> {
 fn Splitter.finish(self) -> List<Line> {
   claim are_lines_of(@lines + result, @input)
 
-  text = text_of(@unfinished)
+  text = drop_byte_order_marks(@unfinished)
   if text.is_empty() { [] } else { [Line { number: @line_count + 1, text, has_newline: false }] }
 }
 

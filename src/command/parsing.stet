@@ -1,6 +1,16 @@
-// Turns the lines that train reads into requests.
-import model/events { Request }
-import ./input { BadLine, Line }
+// Parses the lines that train and score read, and says what's wrong with a bad one.
+import model/events { BadField, Feature, Request }
+import ./input { Line }
+
+pub type Reason = field(BadField) | no_newline
+pub data BadLine { number: Int, reason: Reason }
+
+// Parses a line for score, which doesn't need it to have a newline.
+pub fn features_in(line: Line) -> List<Feature> fails BadLine {
+  events.parse_unlabeled(line.text) catch field {
+    fail BadLine { number: line.number, reason: :field(field) }
+  }
+}
 
 pub spec fn is_good(line: Line) -> Bool {
   fields = line.text.words().list()

@@ -1,17 +1,17 @@
 // The score command, which answers each line with a probability.
 import io
-import model/events
 import model/logistic { Model }
-import ./input { BadLine, Line, LineReader }
+import ./input { Line, LineReader }
+import ./parsing
 
 // Answers every line up to the first bad one. A blank line is an event with no features, so the
 // answers always line up with the input.
 fn score_lines(model: Model, lines: [Line]) {
   var answers = ""
   for line in lines {
-    features = events.parse_unlabeled(line.text) catch field {
+    features = parsing.features_in(line) catch bad {
       io.write_stdout(answers)
-      fail BadLine { number: line.number, reason: :field(field) }
+      fail bad
     }
 
     answers.add("{model.score(features)}\n")

@@ -11,11 +11,12 @@ import model/bad_lines { Count, Counter, Tally }
 import model/events { Event, Feature, Request }
 import model/logistic { Model, trained_on }
 import storage/store { Store }
-import ./input { BadLine, Line, LineReader, are_lines_of }
+import ./input { Line, LineReader, are_lines_of }
 import ./messages
 import ./options { EventCount }
 import ./parsing {
-  Parsed, are_requests_of, is_asking, is_fault_of, is_good, lets_training_go_on, parse_lines,
+  BadLine, Parsed, are_requests_of, is_asking, is_fault_of, is_good, lets_training_go_on,
+  parse_lines,
 }
 
 // The input follows events that the model doesn't have.
@@ -62,7 +63,7 @@ fn Run.take_in(edit self, take request: Request, edit batch: List<Event>) -> Ans
     :score(_) if is_skipping => if @leaves_out_bad { :no_score } else { none }
     :score(features) => :score(features)
     :left_out(number, field, is_question) => {
-      messages.print(BadLine { number, reason: :field(field) }.message())
+      messages.print(messages.for_bad_line(BadLine { number, reason: :field(field) }))
       if not is_skipping { @counter.note_bad_line() }
       if is_question { :no_score } else { none }
     }

@@ -14,12 +14,7 @@ pub type Request =
   | blank
   | left_out(line_number: Int, field: BadField, is_question: Bool)
 
-pub table Problem | message: Str {
-  bad_label       | "the label must be 0 or 1"
-  no_equals_sign  | "a feature must be name=value"
-  no_name         | "the name is empty"
-  bad_value       | "the value must be a number from -1e20 to 1e20"
-}
+pub type Problem = bad_label | no_equals_sign | no_name | bad_value
 
 // Fields are counted from 1, and the label is one of them.
 pub data BadField { number: Int, text: List<u8>, problem: Problem }

@@ -21,13 +21,15 @@ pub type Failure =
   | name_taken(name: Text)
   | lost_file(name: Text)
   | moved_file(name: Text)
-  | disk(message: Text)
+  | no_room_to_recover
+  | not_saved(cause: Text)
+  | disk(cause: Text)  // in the words of the log library or the system
 
 fn opening_failure(e: error.Error) -> Failure {
   if e.cause is :busy { :busy } else { :disk(e.operator_message()) }
 }
 
-fn saving_failure(e: error.Error) -> Failure { :disk("saving failed: {e.operator_message()}") }
+fn saving_failure(e: error.Error) -> Failure { :not_saved(e.operator_message()) }
 
 spec fn is_applied_once(record: [u8], answer: Bool) -> Bool {
   Replay.apply.calls.size == 1
@@ -71,7 +73,7 @@ pub fn create(folder: Path, settings: Settings) fails Failure {
 
   // Having no model is no reason to fail, and a save that fails is reported as one.
   claim if fails failure {
-    failure is not :no_model and (wal.BlockingLog.append never called or failure is :disk(_))
+    failure is not :no_model and (wal.BlockingLog.append never called or failure is :not_saved(_))
   }
 
   model_folder.check(folder)
@@ -150,9 +152,7 @@ fn open_own_log(folder: Path, files: OwnFiles) -> (wal.BlockingLog, Replay) fail
 // failure would still take away.
 fn repair(edit log: wal.BlockingLog, files: OwnFiles) fails Failure {
   is_repaired = with Disk = CheckedDisk { files } { log.repair() }
-  if not is_repaired {
-    fail files.real_cause(:disk("the disk has no room to recover the log"))
-  }
+  if not is_repaired { fail files.real_cause(:no_room_to_recover) }
 }
 
 // A snapshot is due when the log has grown by `snapshot_bytes`, or by the size of the last snapshot
@@ -228,7 +228,7 @@ pub fn Store.learn(edit self, batch: [Event], tally: Tally) fails Failure {
       or SaveChecker.check_after_save failed _
   }
 
-  claim if fails failure { failure is :disk(_) | :moved_file(_) }
+  claim if fails failure { failure is :not_saved(_) | :disk(_) | :moved_file(_) }
 
   if batch.is_empty() and tally == @tally { return }
   @checker.check_before_save()
