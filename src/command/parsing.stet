@@ -5,6 +5,9 @@ import ./input { Line }
 pub type Reason = field(BadField) | no_newline
 pub data BadLine { number: Int, reason: Reason }
 
+// A line that train goes on past. Only --skip-bad leaves one out.
+pub type ParsedLine = good(Request) | left_out(BadLine, is_question: Bool)
+
 // Parses a line for score, which doesn't need it to have a newline.
 pub fn features_in(line: Line) -> List<Feature> fails BadLine {
   events.parse_unlabeled(line.text) catch field {
@@ -26,21 +29,6 @@ pub spec fn lets_training_go_on(line: Line, leaves_out_bad: Bool) -> Bool {
   is_good(line) or (leaves_out_bad and line.has_newline)
 }
 
-spec fn is_request_of(request: Request, line: Line) -> Bool {
-  fields = line.text.words().list()
-  if is_good(line) { return events.spells_request(fields, request) }
-  request is :left_out(number, field, is_question)
-    and number == line.number
-    and events.is_first_bad_field(fields, field)
-    and is_question == is_asking(line)
-}
-
-pub spec fn are_requests_of(requests: [Request], lines: [Line], leaves_out_bad: Bool) -> Bool {
-  requests.size == lines.size and every i, line in lines {
-    lets_training_go_on(line, leaves_out_bad) and is_request_of(requests[i], line)
-  }
-}
-
 pub spec fn is_fault_of(line: Line, bad: BadLine) -> Bool {
   bad.number == line.number and match bad.reason {
     :no_newline => not line.has_newline
@@ -48,9 +36,24 @@ pub spec fn is_fault_of(line: Line, bad: BadLine) -> Bool {
   }
 }
 
-fn request_in(line: Line, leaves_out_bad: Bool) -> Request fails BadLine {
+spec fn is_parse_of(parsed: ParsedLine, line: Line) -> Bool {
+  match parsed {
+    :good(request) => is_good(line) and events.spells_request(line.text.words().list(), request)
+    :left_out(bad, is_question) => {
+      not is_good(line) and is_fault_of(line, bad) and is_question == is_asking(line)
+    }
+  }
+}
+
+pub spec fn are_parses_of(parsed: [ParsedLine], lines: [Line], leaves_out_bad: Bool) -> Bool {
+  parsed.size == lines.size and every i, line in lines {
+    lets_training_go_on(line, leaves_out_bad) and is_parse_of(parsed[i], line)
+  }
+}
+
+fn parse_line(line: Line, leaves_out_bad: Bool) -> ParsedLine fails BadLine {
   claim succeeds == lets_training_go_on(line, leaves_out_bad)
-  claim if succeeds { is_request_of(result, line) }
+  claim if succeeds { is_parse_of(result, line) }
   claim if fails bad { is_fault_of(line, bad) }
 
   // A feeder that's killed can stop in the middle of a line, and what's left may well parse.
@@ -58,30 +61,31 @@ fn request_in(line: Line, leaves_out_bad: Bool) -> Request fails BadLine {
     fail BadLine { number: line.number, reason: :no_newline }
   }
 
-  events.parse_request(line.text) catch field {
-    if not leaves_out_bad { fail BadLine { number: line.number, reason: :field(field) } }
-    :left_out(line.number, field, line.text.words().first() is some(head) and head.starts_with("?"))
+  :good(events.parse_request(line.text)) catch field {
+    bad = BadLine { number: line.number, reason: :field(field) }
+    if not leaves_out_bad { fail bad }
+    :left_out(bad, line.text.words().first() is some(head) and head.starts_with("?"))
   }
 }
 
-// The requests up to the first line that stops training, and what's wrong with that.
-pub data Parsed { requests: List<Request>, bad: BadLine? }
+// The lines before the first that stops training, and what's wrong with that.
+pub data ParsedGroup { parsed: List<ParsedLine>, stop: BadLine? }
 
-pub fn parse_lines(lines: [Line], leaves_out_bad: Bool) -> Parsed {
-  claim are_requests_of(result.requests, lines[..result.requests.size], leaves_out_bad)
-  claim if result.bad is some(bad) {
-    result.requests.size < lines.size
-      and is_fault_of(lines[result.requests.size], bad)
-      and not lets_training_go_on(lines[result.requests.size], leaves_out_bad)
+pub fn parse_lines(lines: [Line], leaves_out_bad: Bool) -> ParsedGroup {
+  claim are_parses_of(result.parsed, lines[..result.parsed.size], leaves_out_bad)
+  claim if result.stop is some(bad) {
+    result.parsed.size < lines.size
+      and is_fault_of(lines[result.parsed.size], bad)
+      and not lets_training_go_on(lines[result.parsed.size], leaves_out_bad)
   } else {
-    result.requests.size == lines.size
+    result.parsed.size == lines.size
   }
 
-  var requests = List<Request>()
+  var parsed = List<ParsedLine>()
   for line in lines {
-    request = request_in(line, leaves_out_bad) catch bad { return Parsed { requests, bad } }
-    requests.push(request)
+    next = parse_line(line, leaves_out_bad) catch bad { return ParsedGroup { parsed, stop: bad } }
+    parsed.push(next)
   }
 
-  Parsed { requests, bad: none }
+  ParsedGroup { parsed, stop: none }
 }

@@ -8,15 +8,15 @@ part proofs/training
 import io
 import system
 import model/bad_lines { Count, Counter, Tally }
-import model/events { Event, Feature, Request }
+import model/events { Event, Feature }
 import model/logistic { Model, trained_on }
 import storage/store { Store }
 import ./input { Line, LineReader, are_lines_of }
 import ./messages
 import ./options { EventCount }
 import ./parsing {
-  BadLine, Parsed, are_requests_of, is_asking, is_fault_of, is_good, lets_training_go_on,
-  parse_lines,
+  BadLine, ParsedGroup, ParsedLine, are_parses_of, is_asking, is_fault_of, is_good,
+  lets_training_go_on, parse_lines,
 }
 
 // The input follows events that the model doesn't have.
@@ -44,11 +44,11 @@ type Answer = score(List<Feature>) | no_score
 
 // Adds an event to the batch, or counts a bad line. Returns the answer that's owed, if there is
 // one.
-fn Run.take_in(edit self, take request: Request, edit batch: List<Event>) -> Answer? {
+fn Run.take_in(edit self, take line: ParsedLine, edit batch: List<Event>) -> Answer? {
   is_skipping = @to_skip > 0
-  match take request {
-    :blank => none
-    :learn(event) => {
+  match take line {
+    :good(:blank) => none
+    :good(:learn(event)) => {
       if is_skipping {
         @to_skip -= 1
       } else {
@@ -60,10 +60,10 @@ fn Run.take_in(edit self, take request: Request, edit batch: List<Event>) -> Ans
     }
 
     // While events are being skipped, the model is further on than the one that was asked.
-    :score(_) if is_skipping => if @leaves_out_bad { :no_score } else { none }
-    :score(features) => :score(features)
-    :left_out(number, field, is_question) => {
-      messages.print(messages.for_bad_line(BadLine { number, reason: :field(field) }))
+    :good(:score(_)) if is_skipping => if @leaves_out_bad { :no_score } else { none }
+    :good(:score(features)) => :score(features)
+    :left_out(bad, is_question) => {
+      messages.print(messages.for_bad_line(bad))
       if not is_skipping { @counter.note_bad_line() }
       if is_question { :no_score } else { none }
     }
@@ -82,10 +82,10 @@ fn answer(store: Store, owed: Answer) {
   io.write_stdout(if owed is :score(asked) { "{store.model.score(asked)}\n" } else { "none\n" })
 }
 
-// Takes in each request, and saves the batch before each answer and at the end.
-fn Run.handle_requests(edit self, edit store: Store, take requests: List<Request>) {
+// Takes in each line, and saves the batch before each answer and at the end.
+fn Run.handle_parsed(edit self, edit store: Store, take parsed: List<ParsedLine>) {
   proved require @counter.tally == store.tally
-  spec given = old requests
+  spec given = old parsed
   spec start = (old self).progress(old store.model)
   claim if succeeds { @has_saved(store, start.after(given)) }
   claim if has_none_left_out(given) { store.tally.total == old store.tally.total }
@@ -102,12 +102,12 @@ fn Run.handle_requests(edit self, edit store: Store, take requests: List<Request
   claim if succeeds { answer.calls.size == start.questions(given).size }
 
   var batch = List<Event>()
-  for at, request in take requests {
+  for at, line in take parsed {
     // The run is ahead of the store, by the batch and the bad lines among it.
     invariant identical(@progress(trained_on(store.model, batch)), start.after(given[..at]))
     invariant answer.calls.size == start.questions(given[..at]).size
 
-    if @take_in(request, edit batch) is some(owed) {
+    if @take_in(line, edit batch) is some(owed) {
       prove identical(@progress(trained_on(store.model, batch)), start.after(given[..at + 1]))
       proof questions_stay(given, at + 1, start.to_skip, start.leaves_out_bad)
       store.learn(replace(edit batch, []), @counter.tally)
@@ -119,38 +119,38 @@ fn Run.handle_requests(edit self, edit store: Store, take requests: List<Request
 }
 
 // Handles every line up to the first that stops training.
-fn Run.handle_lines(edit self, edit store: Store, lines: [Line]) -> ProofOnly<List<Request>> {
+fn Run.handle_lines(edit self, edit store: Store, lines: [Line]) -> ProofOnly<List<ParsedLine>> {
   proved require @counter.tally == store.tally
   spec start = (old self).progress(old store.model)
   spec leaves_out_bad = start.leaves_out_bad
-  claim succeeds or fails BadLine or Run.handle_requests failed _
+  claim succeeds or fails BadLine or Run.handle_parsed failed _
   claim if succeeds {
-    are_requests_of(result, lines, leaves_out_bad) and @has_saved(store, start.after(result))
+    are_parses_of(result, lines, leaves_out_bad) and @has_saved(store, start.after(result))
   }
 
   claim leaves_out_bad or store.tally.total == old store.tally.total
   claim if succeeds and leaves_out_bad { answer.calls.size == question_count(lines) }
 
   // All of those lines are handled, just once, even if they're only questions and change no weight.
-  claim never uses Stdout except [Run.handle_requests]
-  claim Run.handle_requests.calls.size == 1
-  claim before Run.handle_requests(run, current, given) {
+  claim never uses Stdout except [Run.handle_parsed]
+  claim Run.handle_parsed.calls.size == 1
+  claim before Run.handle_parsed(run, current, given) {
     identical(run.progress(current.model), start)
-      and are_requests_until_stop(given, lines, leaves_out_bad)
+      and are_parses_until_stop(given, lines, leaves_out_bad)
   }
 
   // A bad line that stops training is the first such, and just the lines before it are saved.
   claim if fails BadLine(bad) { is_first_stop(bad, lines, leaves_out_bad) }
   claim if fails BadLine(_) {
-    any parse_lines(given, _) returned parsed {
-      identical(given, lines) and start.after(parsed.requests).is_in(store)
+    any parse_lines(given, _) returned group {
+      identical(given, lines) and start.after(group.parsed).is_in(store)
     }
   }
 
-  Parsed { requests, bad } = parse_lines(lines, @leaves_out_bad)
-  spec handled = requests
-  @handle_requests(edit store, requests)
-  if bad is some(line) { fail line }
+  ParsedGroup { parsed, stop } = parse_lines(lines, @leaves_out_bad)
+  spec handled = parsed
+  @handle_parsed(edit store, parsed)
+  if stop is some(bad) { fail bad }
   proof every_question_is_owed(handled, lines, start.to_skip, leaves_out_bad)
   proof_only(handled)
 }
@@ -183,8 +183,8 @@ pub fn train(
   }
 
   claim if succeeds {
-    are_requests_of(result.requests, result.lines, leaves_out_bad)
-      and start.after(result.requests).is_in(store)
+    are_parses_of(result.parsed, result.lines, leaves_out_bad)
+      and start.after(result.parsed).is_in(store)
   }
 
   // Each bad line of a new input adds one to the count, and nothing else does.
@@ -215,7 +215,7 @@ pub fn train(
   store.learn([], run.counter.tally)
 
   var source = LineReader(reader)
-  spec var requests = List<Request>()
+  spec var parsed = List<ParsedLine>()
   while not source.has_ended {
     invariant source.name() == name
     invariant every contents: List<u8> {
@@ -224,18 +224,18 @@ pub fn train(
 
     invariant Run.handle_lines.calls.size == LineReader.next_group.calls.size
     invariant is_as_left(run.progress(store.model), start)
-    invariant are_requests_of(requests, source.lines, leaves_out_bad)
-    invariant run.has_saved(store, start.after(requests))
+    invariant are_parses_of(parsed, source.lines, leaves_out_bad)
+    invariant run.has_saved(store, start.after(parsed))
     invariant leaves_out_bad or store.tally.total == old store.tally.total
     invariant if leaves_out_bad { answer.calls.size == question_count(source.lines) }
 
     handled = run.handle_lines(edit store, source.next_group())
-    proof groups_add_up(start.model, requests, handled, start.to_skip)
-    proof counts_add_up(start.count, requests, handled, start.to_skip)
-    spec requests += handled
+    proof groups_add_up(start.model, parsed, handled, start.to_skip)
+    proof counts_add_up(start.count, parsed, handled, start.to_skip)
+    spec parsed += handled
   }
 
-  proof new_lines_are_counted(start.count, requests, source.lines, leaves_out_bad)
+  proof new_lines_are_counted(start.count, parsed, source.lines, leaves_out_bad)
 
-  proof_only(Transcript { lines: source.lines, requests })
+  proof_only(Transcript { lines: source.lines, parsed })
 }

@@ -2,47 +2,47 @@
 // this runs.
 part of training
 
-spec fn events_in(requests: [Request]) -> [Event] {
-  last = requests.last() else return []
-  earlier = events_in(requests[..requests.size - 1])
-  if last is :learn(event) { earlier + [event] } else { earlier }
+spec fn events_in(parsed: [ParsedLine]) -> [Event] {
+  last = parsed.last() else return []
+  earlier = events_in(parsed[..parsed.size - 1])
+  if last is :good(:learn(event)) { earlier + [event] } else { earlier }
 }
 
-// The model that has learned the events among `requests`, apart from the first `skipped`.
-spec fn model_after(start: Model, requests: [Request], skipped: Int) -> Model {
-  given = events_in(requests)
+// The model that has learned the events among `parsed`, apart from the first `skipped`.
+spec fn model_after(start: Model, parsed: [ParsedLine], skipped: Int) -> Model {
+  given = events_in(parsed)
   trained_on(start, given[skipped.clamp(0, given.size)..])
 }
 
-spec fn has_none_left_out(requests: [Request]) -> Bool {
-  every request in requests { request is not :left_out(_, _, _) }
+spec fn has_none_left_out(parsed: [ParsedLine]) -> Bool {
+  every line in parsed { line is not :left_out(_, _) }
 }
 
-// The count once `requests` have been handled, apart from those up to the first `skipped` events.
-spec fn count_after(start: Count, requests: [Request], skipped: Int) -> Count {
-  claim if has_none_left_out(requests) { result.total == start.total }
+// The count once `parsed` have been handled, apart from those up to the first `skipped` events.
+spec fn count_after(start: Count, parsed: [ParsedLine], skipped: Int) -> Count {
+  claim if has_none_left_out(parsed) { result.total == start.total }
 
-  last = requests.last() else return start
-  earlier = requests[..requests.size - 1]
+  last = parsed.last() else return start
+  earlier = parsed[..parsed.size - 1]
   count = count_after(start, earlier, skipped)
   if events_in(earlier).size < skipped { return count }
   match last {
-    :learn(_) => count.after_event()
-    :left_out(_, _, _) => count.after_bad_line()
-    :score(_) | :blank => count
+    :good(:learn(_)) => count.after_event()
+    :left_out(_, _) => count.after_bad_line()
+    :good(:score(_) | :blank) => count
   }
 }
 
 // The positions of the questions, good or bad, that get an answer. Without --skip-bad, that's just
 // those after the first `skipped` events.
-spec fn questions_in(requests: [Request], skipped: Int, leaves_out_bad: Bool) -> [Int] {
-  claim every at in result { 0 <= at < requests.size }
+spec fn questions_in(parsed: [ParsedLine], skipped: Int, leaves_out_bad: Bool) -> [Int] {
+  claim every at in result { 0 <= at < parsed.size }
 
-  last = requests.last() else return []
-  at = requests.size - 1
-  earlier = questions_in(requests[..at], skipped, leaves_out_bad)
-  is_owed = leaves_out_bad or events_in(requests[..at]).size >= skipped
-  if last is :left_out(_, _, true) or (last is :score(_) and is_owed) {
+  last = parsed.last() else return []
+  at = parsed.size - 1
+  earlier = questions_in(parsed[..at], skipped, leaves_out_bad)
+  is_owed = leaves_out_bad or events_in(parsed[..at]).size >= skipped
+  if last is :left_out(_, true) or (last is :good(:score(_)) and is_owed) {
     earlier + [at]
   } else {
     earlier
@@ -51,12 +51,11 @@ spec fn questions_in(requests: [Request], skipped: Int, leaves_out_bad: Bool) ->
 
 spec fn question_count(lines: [Line]) -> Int { lines.count(line => is_asking(line)) }
 
-// Whether these are the requests of all the lines before the first that stops training.
-spec fn are_requests_until_stop(requests: [Request], lines: [Line], leaves_out_bad: Bool) -> Bool {
-  requests.size <= lines.size
-    and are_requests_of(requests, lines[..requests.size], leaves_out_bad)
-    and (requests.size == lines.size
-      or not lets_training_go_on(lines[requests.size], leaves_out_bad))
+// Whether these are all the lines before the first that stops training.
+spec fn are_parses_until_stop(parsed: [ParsedLine], lines: [Line], leaves_out_bad: Bool) -> Bool {
+  parsed.size <= lines.size
+    and are_parses_of(parsed, lines[..parsed.size], leaves_out_bad)
+    and (parsed.size == lines.size or not lets_training_go_on(lines[parsed.size], leaves_out_bad))
 }
 
 // Whether `bad` is what's wrong with the first line that stops training.
@@ -82,12 +81,12 @@ spec fn starting_progress(store: Store, resume_after: Int?, leaves_out_bad: Bool
   Progress { model: store.model, leaves_out_bad, to_skip, count }
 }
 
-spec fn Progress.after(self, requests: [Request]) -> Progress {
+spec fn Progress.after(self, parsed: [ParsedLine]) -> Progress {
   Progress {
-    model: model_after(@model, requests, @to_skip),
+    model: model_after(@model, parsed, @to_skip),
     leaves_out_bad: @leaves_out_bad,
-    to_skip: max(@to_skip - events_in(requests).size, 0),
-    count: count_after(@count, requests, @to_skip),
+    to_skip: max(@to_skip - events_in(parsed).size, 0),
+    count: count_after(@count, parsed, @to_skip),
   }
 }
 
@@ -96,23 +95,23 @@ spec fn Progress.is_in(self, store: Store) -> Bool {
   identical(store.model, @model) and @count.is_at(store.tally)
 }
 
-spec fn Progress.questions(self, requests: [Request]) -> [Int] {
-  questions_in(requests, @to_skip, @leaves_out_bad)
+spec fn Progress.questions(self, parsed: [ParsedLine]) -> [Int] {
+  questions_in(parsed, @to_skip, @leaves_out_bad)
 }
 
 // Whether `owed`, by `model`, is the right answer to give once `answered` questions have had
 // theirs.
 spec fn Progress.is_right_answer(
   self,
-  requests: [Request],
+  parsed: [ParsedLine],
   answered: Int,
   model: Model,
   owed: Answer,
 ) -> Bool {
-  at = @questions(requests).get(answered) else return false
-  turn = @after(requests[..at])
+  at = @questions(parsed).get(answered) else return false
+  turn = @after(parsed[..at])
   identical(model, turn.model)
-    and if requests[at] is :score(asked) and turn.to_skip == 0 {
+    and if parsed[at] is :good(:score(asked)) and turn.to_skip == 0 {
       owed is :score(features) and identical(features, asked)
     } else {
       owed is :no_score
@@ -139,11 +138,11 @@ spec fn is_as_left(progress: Progress, start: Progress) -> Bool {
 }
 
 // What a whole input asked for.
-pub spec data Transcript { lines: List<Line>, requests: List<Request> }
+pub spec data Transcript { lines: List<Line>, parsed: List<ParsedLine> }
 
 // Whichever start of an input an interrupted run had learned, giving `train` all of it again, with
 // --after the count from before that run, leaves the model of a run that was never interrupted.
-pub proof fn resuming_is_exact(start: Model, done: [Request], rest: [Request]) {
+pub proof fn resuming_is_exact(start: Model, done: [ParsedLine], rest: [ParsedLine]) {
   // This is what `train` skips, since `Model.learn_all` counts each event once.
   spec skipped = events_in(done).size
   claim identical(
@@ -156,7 +155,12 @@ pub proof fn resuming_is_exact(start: Model, done: [Request], rest: [Request]) {
 }
 
 // It leaves that run's tally too. `saved` is the tally after `done`, the interrupted run's lines.
-pub proof fn resuming_counts_once(start: Tally, saved: Tally, done: [Request], rest: [Request]) {
+pub proof fn resuming_counts_once(
+  start: Tally,
+  saved: Tally,
+  done: [ParsedLine],
+  rest: [ParsedLine],
+) {
   spec first = Counter.for_new_input(start).count()
   spec skipped = events_in(done).size
 
@@ -174,12 +178,12 @@ pub proof fn resuming_counts_once(start: Tally, saved: Tally, done: [Request], r
 // line that's left out.
 pub proof fn left_out_teaches_nothing(
   start: Model,
-  earlier: [Request],
-  line: Request,
-  later: [Request],
+  earlier: [ParsedLine],
+  line: ParsedLine,
+  later: [ParsedLine],
   skipped: Int,
 ) {
-  require line is :left_out(_, _, _)
+  require line is :left_out(_, _)
   claim identical(
     model_after(start, earlier + [line] + later, skipped),
     model_after(start, earlier + later, skipped),

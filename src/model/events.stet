@@ -8,11 +8,7 @@ pub data Feature { name: List<u8>, value: Value }
 pub data Event { is_positive: Bool, features: List<Feature> }
 
 // What a line asks of a trainer. A question has `?` in place of a label.
-pub type Request =
-  | learn(Event)
-  | score(List<Feature>)
-  | blank
-  | left_out(line_number: Int, field: BadField, is_question: Bool)
+pub type Request = learn(Event) | score(List<Feature>) | blank
 
 pub type Problem = bad_label | no_equals_sign | no_name | bad_value
 
@@ -143,7 +139,6 @@ pub spec fn spells_request(fields: [[u8]], request: Request) -> Bool {
         and fields[0] == (if event.is_positive { ['1'] } else { ['0'] })
         and spell_all(fields, 1, event.features)
     }
-    :left_out(_, _, _) => false
   }
 }
 

@@ -1,30 +1,30 @@
 // Lemmas for the claims about training.
 part of training
 
-proof fn questions_stay(requests: [Request], count: Int, skipped: Int, leaves_out_bad: Bool) {
-  require 0 <= count <= requests.size
-  claim questions_in(requests[..count], skipped, leaves_out_bad)
-    .is_prefix_of(questions_in(requests, skipped, leaves_out_bad))
+proof fn questions_stay(parsed: [ParsedLine], count: Int, skipped: Int, leaves_out_bad: Bool) {
+  require 0 <= count <= parsed.size
+  claim questions_in(parsed[..count], skipped, leaves_out_bad)
+    .is_prefix_of(questions_in(parsed, skipped, leaves_out_bad))
 
-  if count < requests.size {
-    questions_stay(requests[..requests.size - 1], count, skipped, leaves_out_bad)
+  if count < parsed.size {
+    questions_stay(parsed[..parsed.size - 1], count, skipped, leaves_out_bad)
   }
 }
 
 proof fn every_question_is_owed(
-  requests: [Request],
+  parsed: [ParsedLine],
   lines: [Line],
   skipped: Int,
   leaves_out_bad: Bool,
 ) {
-  require are_requests_of(requests, lines, leaves_out_bad)
+  require are_parses_of(parsed, lines, leaves_out_bad)
   claim if leaves_out_bad {
-    questions_in(requests, skipped, leaves_out_bad).size == question_count(lines)
+    questions_in(parsed, skipped, leaves_out_bad).size == question_count(lines)
   }
 
   if lines.size > 0 {
     every_question_is_owed(
-      requests[..lines.size - 1],
+      parsed[..lines.size - 1],
       lines[..lines.size - 1],
       skipped,
       leaves_out_bad,
@@ -32,13 +32,13 @@ proof fn every_question_is_owed(
   }
 }
 
-proof fn events_add_up(first: [Request], second: [Request]) {
+proof fn events_add_up(first: [ParsedLine], second: [ParsedLine]) {
   claim identical(events_in(first + second), events_in(first) + events_in(second))
 
   if second.size > 0 { events_add_up(first, second[..second.size - 1]) }
 }
 
-proof fn groups_add_up(start: Model, first: [Request], second: [Request], skipped: Int) {
+proof fn groups_add_up(start: Model, first: [ParsedLine], second: [ParsedLine], skipped: Int) {
   require skipped >= 0
 
   spec left = max(skipped - events_in(first).size, 0)
@@ -51,7 +51,7 @@ proof fn groups_add_up(start: Model, first: [Request], second: [Request], skippe
   events_add_up(first, second)
 }
 
-proof fn counts_add_up(start: Count, first: [Request], second: [Request], skipped: Int) {
+proof fn counts_add_up(start: Count, first: [ParsedLine], second: [ParsedLine], skipped: Int) {
   spec left = max(skipped - events_in(first).size, 0)
   claim count_after(count_after(start, first, skipped), second, left)
     == count_after(start, first + second, skipped)
@@ -64,54 +64,49 @@ proof fn counts_add_up(start: Count, first: [Request], second: [Request], skippe
 
 proof fn new_lines_are_counted(
   start: Count,
-  requests: [Request],
+  parsed: [ParsedLine],
   lines: [Line],
   leaves_out_bad: Bool,
 ) {
-  require are_requests_of(requests, lines, leaves_out_bad)
+  require are_parses_of(parsed, lines, leaves_out_bad)
 
-  spec end = count_after(start, requests, 0)
+  spec end = count_after(start, parsed, 0)
   claim if start.repeats == 0 {
     end.repeats == 0 and end.total == start.total + lines.count(line => not is_good(line))
   }
 
   if lines.size > 0 {
-    new_lines_are_counted(
-      start,
-      requests[..lines.size - 1],
-      lines[..lines.size - 1],
-      leaves_out_bad,
-    )
+    new_lines_are_counted(start, parsed[..lines.size - 1], lines[..lines.size - 1], leaves_out_bad)
   }
 }
 
 // How many lines were left out after the last event.
-spec fn trailing(requests: [Request]) -> Int {
+spec fn trailing(parsed: [ParsedLine]) -> Int {
   claim result >= 0
 
-  last = requests.last() else return 0
-  if last is :learn(_) { return 0 }
-  trailing(requests[..requests.size - 1]) + Int(last is :left_out(_, _, _))
+  last = parsed.last() else return 0
+  if last is :good(:learn(_)) { return 0 }
+  trailing(parsed[..parsed.size - 1]) + Int(last is :left_out(_, _))
 }
 
-proof fn new_input_leaves(start: Count, requests: [Request]) {
+proof fn new_input_leaves(start: Count, parsed: [ParsedLine]) {
   require start.repeats == 0, start.leading == 0, start.is_leading
 
-  spec end = count_after(start, requests, 0)
-  claim end.repeats == 0 and end.is_leading == events_in(requests).is_empty()
-  claim trailing(requests) == if end.is_leading { end.leading } else { end.since_event }
+  spec end = count_after(start, parsed, 0)
+  claim end.repeats == 0 and end.is_leading == events_in(parsed).is_empty()
+  claim trailing(parsed) == if end.is_leading { end.leading } else { end.since_event }
 
-  if requests.size > 0 { new_input_leaves(start, requests[..requests.size - 1]) }
+  if parsed.size > 0 { new_input_leaves(start, parsed[..parsed.size - 1]) }
 }
 
-proof fn repeats_are_used_up(start: Count, requests: [Request], skipped: Int) {
-  spec used = if events_in(requests).size == skipped { trailing(requests) } else { 0 }
+proof fn repeats_are_used_up(start: Count, parsed: [ParsedLine], skipped: Int) {
+  spec used = if events_in(parsed).size == skipped { trailing(parsed) } else { 0 }
 
-  require events_in(requests).size <= skipped, used <= start.repeats
+  require events_in(parsed).size <= skipped, used <= start.repeats
 
-  claim count_after(start, requests, skipped) == Count { ..start, repeats: start.repeats - used }
+  claim count_after(start, parsed, skipped) == Count { ..start, repeats: start.repeats - used }
 
-  if requests.size > 0 {
-    repeats_are_used_up(start, requests[..requests.size - 1], skipped)
+  if parsed.size > 0 {
+    repeats_are_used_up(start, parsed[..parsed.size - 1], skipped)
   }
 }
