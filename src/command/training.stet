@@ -7,7 +7,7 @@ part proofs/training
 
 import io
 import system
-import model/bad_lines { Count, Counter, Tally }
+import model/bad_lines { ExactTracker, Tracker, Tally }
 import model/events { Event, Feature }
 import model/logistic { Model, trained_on }
 import storage/store { Store }
@@ -26,17 +26,17 @@ pub data Gap { known: Int, after: Int }
 type Run {
   leaves_out_bad: Bool,
   to_skip: EventCount,  // how many of the next events the model has learned already
-  counter: Counter,
+  tracker: Tracker,
 }
 
 fn Run.new(store: Store, resume_after: EventCount?, leaves_out_bad: Bool) -> Run fails Gap {
   known = store.model.event_count
   after = resume_after
-    else return Run { leaves_out_bad, to_skip: 0, counter: Counter.for_new_input(store.tally) }
+    else return Run { leaves_out_bad, to_skip: 0, tracker: Tracker.for_new_input(store.tally) }
 
   if after > known { fail Gap { known, after } }
   to_skip = known - after
-  Run { leaves_out_bad, to_skip, counter: Counter.resuming(store.tally, to_skip) }
+  Run { leaves_out_bad, to_skip, tracker: Tracker.resuming(store.tally, to_skip) }
 }
 
 // A question that's left out or skipped has no score.
@@ -53,7 +53,7 @@ fn Run.take_in(edit self, take line: ParsedLine, edit batch: List<Event>) -> Ans
         @to_skip -= 1
       } else {
         batch.push(event)
-        @counter.note_event()
+        @tracker.note_event()
       }
 
       none
@@ -64,7 +64,7 @@ fn Run.take_in(edit self, take line: ParsedLine, edit batch: List<Event>) -> Ans
     :good(:score(features)) => :score(features)
     :left_out(bad, is_question) => {
       messages.print(messages.for_bad_line(bad))
-      if not is_skipping { @counter.note_bad_line() }
+      if not is_skipping { @tracker.note_bad_line() }
       if is_question { :no_score } else { none }
     }
   }
@@ -84,7 +84,7 @@ fn answer(store: Store, owed: Answer) {
 
 // Takes in each line, and saves the batch before each answer and at the end.
 fn Run.handle_parsed(edit self, edit store: Store, take parsed: List<ParsedLine>) {
-  proved require @counter.tally == store.tally
+  proved require @tracker.tally == store.tally
   spec given = old parsed
   spec start = (old self).progress(old store.model)
   claim if succeeds { @has_saved(store, start.after(given)) }
@@ -110,17 +110,17 @@ fn Run.handle_parsed(edit self, edit store: Store, take parsed: List<ParsedLine>
     if @take_in(line, edit batch) is some(owed) {
       prove identical(@progress(trained_on(store.model, batch)), start.after(given[..at + 1]))
       proof questions_stay(given, at + 1, start.to_skip, start.leaves_out_bad)
-      store.learn(replace(edit batch, []), @counter.tally)
+      store.learn(replace(edit batch, []), @tracker.tally)
       answer(store, owed)
     }
   }
 
-  store.learn(batch, @counter.tally)
+  store.learn(batch, @tracker.tally)
 }
 
 // Handles every line up to the first that stops training.
 fn Run.handle_lines(edit self, edit store: Store, lines: [Line]) -> ProofOnly<List<ParsedLine>> {
-  proved require @counter.tally == store.tally
+  proved require @tracker.tally == store.tally
   spec start = (old self).progress(old store.model)
   spec leaves_out_bad = start.leaves_out_bad
   claim succeeds or fails BadLine or Run.handle_parsed failed _
@@ -212,7 +212,7 @@ pub fn train(
   var run = Run(store, resume_after, leaves_out_bad)
 
   // If the last input had only bad lines, a crash mustn't leave them looking like this one's.
-  store.learn([], run.counter.tally)
+  store.learn([], run.tracker.tally)
 
   var source = LineReader(reader)
   spec var parsed = List<ParsedLine>()
@@ -231,11 +231,11 @@ pub fn train(
 
     handled = run.handle_lines(edit store, source.next_group())
     proof groups_add_up(start.model, parsed, handled, start.to_skip)
-    proof counts_add_up(start.count, parsed, handled, start.to_skip)
+    proof tracking_adds_up(start.tracker, parsed, handled, start.to_skip)
     spec parsed += handled
   }
 
-  proof new_lines_are_counted(start.count, parsed, source.lines, leaves_out_bad)
+  proof new_lines_are_counted(start.tracker, parsed, source.lines, leaves_out_bad)
 
   proof_only(Transcript { lines: source.lines, parsed })
 }

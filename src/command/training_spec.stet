@@ -18,18 +18,18 @@ spec fn has_none_left_out(parsed: [ParsedLine]) -> Bool {
   every line in parsed { line is not :left_out(_, _) }
 }
 
-// The count once `parsed` have been handled, apart from those up to the first `skipped` events.
-spec fn count_after(start: Count, parsed: [ParsedLine], skipped: Int) -> Count {
+// The tracker once `parsed` have been handled, apart from those up to the first `skipped` events.
+spec fn tracker_after(start: ExactTracker, parsed: [ParsedLine], skipped: Int) -> ExactTracker {
   claim if has_none_left_out(parsed) { result.total == start.total }
 
   last = parsed.last() else return start
   earlier = parsed[..parsed.size - 1]
-  count = count_after(start, earlier, skipped)
-  if events_in(earlier).size < skipped { return count }
+  tracker = tracker_after(start, earlier, skipped)
+  if events_in(earlier).size < skipped { return tracker }
   match last {
-    :good(:learn(_)) => count.after_event()
-    :left_out(_, _) => count.after_bad_line()
-    :good(:score(_) | :blank) => count
+    :good(:learn(_)) => tracker.after_event()
+    :left_out(_, _) => tracker.after_bad_line()
+    :good(:score(_) | :blank) => tracker
   }
 }
 
@@ -68,17 +68,17 @@ spec fn is_first_stop(bad: BadLine, lines: [Line], leaves_out_bad: Bool) -> Bool
 }
 
 // All of a run's state at some point in its input.
-spec data Progress { model: Model, leaves_out_bad: Bool, to_skip: Int, count: Count }
+spec data Progress { model: Model, leaves_out_bad: Bool, to_skip: Int, tracker: ExactTracker }
 
 spec fn starting_progress(store: Store, resume_after: Int?, leaves_out_bad: Bool) -> Progress {
   to_skip = if resume_after is some(after) { max(store.model.event_count - after, 0) } else { 0 }
-  count = if resume_after is none {
-    Counter.for_new_input(store.tally).count()
+  tracker = if resume_after is none {
+    Tracker.for_new_input(store.tally).exact()
   } else {
-    Counter.resuming(store.tally, to_skip).count()
+    Tracker.resuming(store.tally, to_skip).exact()
   }
 
-  Progress { model: store.model, leaves_out_bad, to_skip, count }
+  Progress { model: store.model, leaves_out_bad, to_skip, tracker }
 }
 
 spec fn Progress.after(self, parsed: [ParsedLine]) -> Progress {
@@ -86,13 +86,13 @@ spec fn Progress.after(self, parsed: [ParsedLine]) -> Progress {
     model: model_after(@model, parsed, @to_skip),
     leaves_out_bad: @leaves_out_bad,
     to_skip: max(@to_skip - events_in(parsed).size, 0),
-    count: count_after(@count, parsed, @to_skip),
+    tracker: tracker_after(@tracker, parsed, @to_skip),
   }
 }
 
-// Whether the store has just this model and this count.
+// Whether the store has just this model and this tally.
 spec fn Progress.is_in(self, store: Store) -> Bool {
-  identical(store.model, @model) and @count.is_at(store.tally)
+  identical(store.model, @model) and @tracker.is_at(store.tally)
 }
 
 spec fn Progress.questions(self, parsed: [ParsedLine]) -> [Int] {
@@ -119,12 +119,12 @@ spec fn Progress.is_right_answer(
 }
 
 spec fn Run.progress(self, model: Model) -> Progress {
-  Progress { model, leaves_out_bad: @leaves_out_bad, to_skip: @to_skip, count: @counter.count() }
+  Progress { model, leaves_out_bad: @leaves_out_bad, to_skip: @to_skip, tracker: @tracker.exact() }
 }
 
 // Whether the run has got this far, and has nothing that isn't in the store.
 spec fn Run.has_saved(self, store: Store, progress: Progress) -> Bool {
-  identical(@progress(store.model), progress) and @counter.tally == store.tally
+  identical(@progress(store.model), progress) and @tracker.tally == store.tally
 }
 
 // Whether a run is as the last group of lines left it, or else as it began.
@@ -161,17 +161,17 @@ pub proof fn resuming_counts_once(
   done: [ParsedLine],
   rest: [ParsedLine],
 ) {
-  spec first = Counter.for_new_input(start).count()
+  spec first = Tracker.for_new_input(start).exact()
   spec skipped = events_in(done).size
 
-  require skipped <= Int.max_value(), count_after(first, done, 0).is_at(saved)
+  require skipped <= Int.max_value(), tracker_after(first, done, 0).is_at(saved)
 
-  spec resumed = Counter.resuming(saved, skipped).count()
-  claim count_after(resumed, done + rest, skipped) == count_after(first, done + rest, 0)
+  spec resumed = Tracker.resuming(saved, skipped).exact()
+  claim tracker_after(resumed, done + rest, skipped) == tracker_after(first, done + rest, 0)
 
   new_input_leaves(first, done)
-  repeats_are_used_up(resumed, done, skipped)
-  counts_add_up(first, done, rest, 0)
+  already_counted_is_used_up(resumed, done, skipped)
+  tracking_adds_up(first, done, rest, 0)
 }
 
 // The model at the end, and so at any later question, is the one that the input gives without a

@@ -51,28 +51,33 @@ proof fn groups_add_up(start: Model, first: [ParsedLine], second: [ParsedLine], 
   events_add_up(first, second)
 }
 
-proof fn counts_add_up(start: Count, first: [ParsedLine], second: [ParsedLine], skipped: Int) {
+proof fn tracking_adds_up(
+  start: ExactTracker,
+  first: [ParsedLine],
+  second: [ParsedLine],
+  skipped: Int,
+) {
   spec left = max(skipped - events_in(first).size, 0)
-  claim count_after(count_after(start, first, skipped), second, left)
-    == count_after(start, first + second, skipped)
+  claim tracker_after(tracker_after(start, first, skipped), second, left)
+    == tracker_after(start, first + second, skipped)
 
   if second.size > 0 {
-    counts_add_up(start, first, second[..second.size - 1], skipped)
+    tracking_adds_up(start, first, second[..second.size - 1], skipped)
     events_add_up(first, second[..second.size - 1])
   }
 }
 
 proof fn new_lines_are_counted(
-  start: Count,
+  start: ExactTracker,
   parsed: [ParsedLine],
   lines: [Line],
   leaves_out_bad: Bool,
 ) {
   require are_parses_of(parsed, lines, leaves_out_bad)
 
-  spec end = count_after(start, parsed, 0)
-  claim if start.repeats == 0 {
-    end.repeats == 0 and end.total == start.total + lines.count(line => not is_good(line))
+  spec end = tracker_after(start, parsed, 0)
+  claim if start.already_counted == 0 {
+    end.already_counted == 0 and end.total == start.total + lines.count(line => not is_good(line))
   }
 
   if lines.size > 0 {
@@ -89,24 +94,25 @@ spec fn trailing(parsed: [ParsedLine]) -> Int {
   trailing(parsed[..parsed.size - 1]) + Int(last is :left_out(_, _))
 }
 
-proof fn new_input_leaves(start: Count, parsed: [ParsedLine]) {
-  require start.repeats == 0, start.leading == 0, start.is_leading
+proof fn new_input_leaves(start: ExactTracker, parsed: [ParsedLine]) {
+  require start.already_counted == 0, start.leading == 0, start.is_leading
 
-  spec end = count_after(start, parsed, 0)
-  claim end.repeats == 0 and end.is_leading == events_in(parsed).is_empty()
+  spec end = tracker_after(start, parsed, 0)
+  claim end.already_counted == 0 and end.is_leading == events_in(parsed).is_empty()
   claim trailing(parsed) == if end.is_leading { end.leading } else { end.since_event }
 
   if parsed.size > 0 { new_input_leaves(start, parsed[..parsed.size - 1]) }
 }
 
-proof fn repeats_are_used_up(start: Count, parsed: [ParsedLine], skipped: Int) {
+proof fn already_counted_is_used_up(start: ExactTracker, parsed: [ParsedLine], skipped: Int) {
   spec used = if events_in(parsed).size == skipped { trailing(parsed) } else { 0 }
 
-  require events_in(parsed).size <= skipped, used <= start.repeats
+  require events_in(parsed).size <= skipped, used <= start.already_counted
 
-  claim count_after(start, parsed, skipped) == Count { ..start, repeats: start.repeats - used }
+  claim tracker_after(start, parsed, skipped)
+    == ExactTracker { ..start, already_counted: start.already_counted - used }
 
   if parsed.size > 0 {
-    repeats_are_used_up(start, parsed[..parsed.size - 1], skipped)
+    already_counted_is_used_up(start, parsed[..parsed.size - 1], skipped)
   }
 }
