@@ -4,8 +4,14 @@ import model/bad_lines { Tally }
 import model/events { Event }
 import model/logistic { Model, trained_on }
 
-// A log is a snapshot, followed by the batches of events that have been learned since. Once a
-// bad line has been counted, each record also has the tally as it stands after that record.
+// A log is a snapshot, followed by the batches of events that have been learned since.
+pub type Content = snapshot(Model) | batch(List<Event>)
+
+// What one record says. The tally is as it stands after that record.
+pub data Entry { content: Content, tally: Tally }
+
+// How an entry is saved. An empty tally is left off, so that a build from before --skip-bad can
+// still open a model that has counted no bad line. Only the next three functions know of this.
 pub type Record =
   | snapshot(Model)
   | batch(List<Event>)
@@ -14,18 +20,23 @@ pub type Record =
 
 Record is Bytes { is_saved = true }
 
-fn Record.tally(self) -> Tally {
-  match self {
-    :snapshot(_) | :batch(_) => Tally {}
-    :tallied_snapshot(_, tally) | :tallied_batch(_, tally) => tally
+fn decode(record: [u8]) -> Entry? {
+  claim (result is none) == (bytes.try_decode<Record>(record) is none)
+
+  saved = try bytes.try_decode<Record>(record)
+  match take saved {
+    :snapshot(model) => Entry { content: :snapshot(model), tally: Tally {} }
+    :batch(batch) => Entry { content: :batch(batch), tally: Tally {} }
+    :tallied_snapshot(model, tally) => Entry { content: :snapshot(model), tally }
+    :tallied_batch(batch, tally) => Entry { content: :batch(batch), tally }
   }
 }
 
 pub fn snapshot_record(model: Model, tally: Tally) -> List<u8> {
-  claim bytes.try_decode<Record>(result) is some(record)
-    and record is :snapshot(saved) | :tallied_snapshot(saved, _)
+  claim decode(result) is some(entry)
+    and entry.content is :snapshot(saved)
     and identical(saved, model)
-    and record.tally() == tally
+    and entry.tally == tally
 
   record: Record = if tally == Tally {} {
     :snapshot(model)
@@ -37,31 +48,31 @@ pub fn snapshot_record(model: Model, tally: Tally) -> List<u8> {
 }
 
 pub fn batch_record(batch: [Event], tally: Tally) -> List<u8> {
-  claim bytes.try_decode<Record>(result) is some(record)
-    and record is :batch(saved) | :tallied_batch(saved, _)
+  claim decode(result) is some(entry)
+    and entry.content is :batch(saved)
     and identical(saved, batch)
-    and record.tally() == tally
+    and entry.tally == tally
 
   record: Record = if tally == Tally {} { :batch(batch) } else { :tallied_batch(batch, tally) }
   bytes.encode(record)
 }
 
 // The model that a log stands for, which is none until its snapshot.
-pub spec fn replayed(log: [Record]) -> Model? {
+pub spec fn replayed(log: [Entry]) -> Model? {
   last = log.last() else return none
-  match last {
-    :snapshot(model) | :tallied_snapshot(model, _) => model
-    :batch(batch) | :tallied_batch(batch, _) => trained_on(try replayed(log[..log.size - 1]), batch)
+  match last.content {
+    :snapshot(model) => model
+    :batch(batch) => trained_on(try replayed(log[..log.size - 1]), batch)
   }
 }
 
-pub spec fn last_tally(log: [Record]) -> Tally { log.last()?.tally() else Tally {} }
+pub spec fn last_tally(log: [Entry]) -> Tally { log.last()?.tally else Tally {} }
 
 // A model that's being rebuilt from its log.
 pub type Replay {
   pub readonly model: Model? = none,
   pub readonly tally: Tally = Tally {},
-  pub readonly log: ProofOnly<List<Record>> = proof_only([]),  // the records so far
+  pub readonly log: ProofOnly<List<Entry>> = proof_only([]),  // the entries so far
 }
   claim identical(@model, replayed(@log)) and @tally == last_tally(@log)
 
@@ -73,18 +84,18 @@ pub fn Replay.new() -> Replay {
 
 // Returns false if the record makes no sense here.
 pub fn Replay.apply(edit self, record: [u8]) -> Bool {
-  spec decoded = bytes.try_decode<Record>(record)
-  spec is_snapshot = decoded is some(:snapshot(_) | :tallied_snapshot(_, _))
+  spec decoded = decode(record)
+  spec is_snapshot = decoded is some(entry) and entry.content is :snapshot(_)
   claim result == (is_snapshot or (decoded is not none and (old @model) is not none))
   claim if result { decoded is some(next) and identical(@log, old @log + [next]) }
   claim result or identical(self, old self)
 
-  next = bytes.try_decode<Record>(record) else return false
+  next = decode(record) else return false
   spec longer = @log + [next]
-  tally = next.tally()
-  match take next {
-    :snapshot(model) | :tallied_snapshot(model, _) => @model = model
-    :batch(batch) | :tallied_batch(batch, _) => {
+  Entry { content, tally } = take next
+  match take content {
+    :snapshot(model) => @model = model
+    :batch(batch) => {
       edit model = @model else return false
       model.learn_all(batch)
     }

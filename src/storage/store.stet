@@ -10,7 +10,7 @@ import model/logistic { Model, Settings, trained_on }
 import server/wal
 import ./model_folder { log_files, log_name }
 import ./own_files { OwnFiles, SaveChecker }
-import ./records { Record, Replay, last_tally, replayed }
+import ./records { Entry, Replay, last_tally, replayed }
 import ./wal_workarounds { CheckedDisk, HeldNotes, PlainFs, WithoutServerNames }
 
 pub type Failure =
@@ -136,7 +136,7 @@ pub unique type Store {
   checker: SaveChecker,
   pub readonly model: Model,
   pub readonly tally: Tally,
-  saved: ProofOnly<List<Record>>,  // the records that were replayed, and then those appended
+  saved: ProofOnly<List<Entry>>,  // the entries that were replayed, and then those appended
 }
   // The model is never ahead of the log, or behind it.
   claim identical(some(@model), replayed(@saved)) and @tally == last_tally(@saved)
@@ -236,7 +236,7 @@ pub fn Store.learn(edit self, batch: [Event], tally: Tally) fails Failure {
     fail @checker.own.real_cause(saving_failure(e))
   }
 
-  @saved = proof_only(@saved + [:tallied_batch(batch, tally)])
+  @saved = proof_only(@saved + [Entry { content: :batch(batch), tally }])
   @tally = tally
   @model.learn_all(batch)
   with Disk = CheckedDisk { files: @checker.own } {
