@@ -15,7 +15,7 @@ fn loss_text(loss: F64?) -> Text { loss?.to_fixed(6) else "none" }
 fn status(loaded: store.Loaded) -> Text {
   model = loaded.model
   method_lines = match model.settings.method {
-    :plain(decay) => "decay {decay}\ncurrent-rate {model.rate()}\nmethod plain"
+    :plain(decay) => "decay {decay}\ncurrent-rate {model.plain_rate(decay)}\nmethod plain"
     :adaptive => "method adaptive"
   }
 

@@ -3,6 +3,8 @@ part of logistic
 
 // A slot's input is the sum of the values of its features, added in order.
 spec fn input_in(slot: Int, features: [Feature], slots: SlotCount) -> F64 {
+  claim result == 0.0 or any feature in features { slot_of(feature.name, slots) == slot }
+
   last = features.last() else return 0.0
   input = input_in(slot, features[..features.size - 1], slots)
   if slot_of(last.name, slots) == slot { input + last.value } else { input }
@@ -97,7 +99,12 @@ spec fn Model.slot_at(self, slot: Int) -> (F64, F64, F64) {
 }
 
 // What those become, when the slot learns from an event with these features and this error.
-spec fn slot_after(model: Model, slot: Int, features: [Feature], error: F64) -> (F64, F64, F64) {
+spec fn adaptive_slot_after(
+  model: Model,
+  slot: Int,
+  features: [Feature],
+  error: F64,
+) -> (F64, F64, F64) {
   require 0 <= slot < model.scales.size
 
   (w, s, g) = model.slot_at(slot)
@@ -115,7 +122,7 @@ spec fn is_adapted(model: Model, start: Model, features: [Feature], error: F64) 
     )
     and model.scales.size == start.scales.size
     and every slot in 0..start.scales.size {
-      identical(model.slot_at(slot), slot_after(start, slot, features, error))
+      identical(model.slot_at(slot), adaptive_slot_after(start, slot, features, error))
     }
 }
 
@@ -133,7 +140,7 @@ fn Model.adaptive_step(edit self, features: [Feature], error: F64) {
         if _rest.has(each) {
           (old self).slot_at(each)
         } else {
-          slot_after(old self, each, features, error)
+          adaptive_slot_after(old self, each, features, error)
         },
       )
     }

@@ -1,9 +1,10 @@
-// Logistic regression, trained by stochastic gradient descent with one step for each event.
+// Logistic regression, trained by stochastic gradient descent with one step for each event. Each
+// kind of model has its arithmetic in a part, and this file has what they share.
 //
 // Replay repeats this arithmetic, so changing it, or even its order, changes saved models.
 pub module
 
-part adaptive
+part adaptive, plain
 
 import bytes { Bytes }
 import ./events { Event, Feature }
@@ -77,43 +78,10 @@ pub fn Model.new(settings: Settings) -> Model {
   }
 }
 
-// The learning rate for the next event. An adaptive model divides it again for each slot.
-pub fn Model.rate(self) -> F64 {
-  claim 0.0 <= result <= 1001.0
-  claim if @settings.method is :plain(decay) {
-    identical(result, @settings.rate / (1.0 + F64(@event_count) / F64(decay)).sqrt())
-  }
-
-  match @settings.method {
-    :plain(decay) => @settings.rate / (1.0 + F64(@event_count) / F64(decay)).sqrt()
-    :adaptive => @settings.rate
-  }
-}
-
-// The bias, plus each feature's value times the weight in its slot, added in order.
-spec fn margin_of(model: Model, features: [Feature]) -> F64 {
-  last = features.last() else return model.bias
-  weight = model.weights[slot_of(last.name, model.settings.slots)]
-  margin_of(model, features[..features.size - 1]) + weight * last.value
-}
-
-fn Model.plain_margin(self, features: [Feature]) -> F64 {
-  claim identical(result, margin_of(self, features))
-
-  var margin = @bias
-  for at, feature in features {
-    invariant identical(margin, margin_of(self, features[..at]))
-
-    margin += @weights[slot_of(feature.name, @settings.slots)] * feature.value
-  }
-
-  margin
-}
-
 // The probability that an event with these features is positive.
 pub fn Model.score(self, features: [Feature]) -> Probability {
   spec full_margin = match @settings.method {
-    :plain(_) => margin_of(self, features)
+    :plain(_) => plain_margin_of(self, features)
     :adaptive => adaptive_margin_of(self, features, slots_in(features, @settings.slots))
   }
 
@@ -134,42 +102,13 @@ fn moved(weight: F64, change: F64) -> F64 {
   weight + change
 }
 
-// What a slot's weight becomes, when each feature in that slot adds `step` times its value.
-spec fn weight_after(model: Model, slot: Int, features: [Feature], step: F64) -> F64 {
-  require 0 <= slot < model.weights.size
-
-  last = features.last() else return model.weights[slot]
-  weight = weight_after(model, slot, features[..features.size - 1], step)
-  if slot_of(last.name, model.settings.slots) == slot { weight + step * last.value } else { weight }
-}
-
-fn Model.plain_step(edit self, features: [Feature], error: F64) {
-  proved require error.abs() <= 1.0
-  claim identical(self, Model { ..old self, bias: @bias, weights: @weights })
-  claim identical(@bias, old @bias + (old @rate()) * error)
-  claim every slot, weight in @weights {
-    identical(weight, weight_after(old self, slot, features, (old @rate()) * error))
-  }
-
-  step = @rate() * error
-  @bias = moved(@bias, step)
-  for at, feature in features {
-    invariant every each, weight in @weights {
-      identical(weight, weight_after(old self, each, features[..at], step))
-    }
-
-    slot = slot_of(feature.name, @settings.slots)
-    @weights[slot] = moved(@weights[slot], step * feature.value)
-  }
-}
-
 fn Model.learn(edit self, event: Event) {
   // A plain step is the rate times the error, both from before the event. The bias takes all of it.
   spec full_error = (if event.is_positive { 1.0 } else { 0.0 }) - (old @score(event.features))
-  spec full_step = (old @rate()) * full_error
-  claim if @settings.method is :plain(_) {
+  claim if @settings.method is :plain(decay) {
+    full_step = (old @plain_rate(decay)) * full_error
     identical(@bias, old @bias + full_step) and every slot, weight in @weights {
-      identical(weight, weight_after(old self, slot, event.features, full_step))
+      identical(weight, plain_weight_after(old self, slot, event.features, full_step))
     }
   }
 
@@ -190,7 +129,7 @@ fn Model.learn(edit self, event: Event) {
   score = @score(event.features)
   error = (if event.is_positive { 1.0 } else { 0.0 }) - score
   match @settings.method {
-    :plain(_) => @plain_step(event.features, error)
+    :plain(decay) => @plain_step(event.features, error, decay)
     :adaptive => @adaptive_step(event.features, error)
   }
 

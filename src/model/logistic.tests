@@ -1,7 +1,8 @@
 import random
 import ./events { Value, parse_labeled, parse_unlabeled }
 
-const usual = Settings { slots: 1024, rate: 0.5, method: :plain(100) }
+const usual_decay = 100
+const usual = Settings { slots: 1024, rate: 0.5, method: :plain(usual_decay) }
 
 const adaptive = Settings { ..usual, method: :adaptive }
 
@@ -28,12 +29,12 @@ test "the values of a repeated name add up" {
 test "the rate shrinks with every event, and has halved after three times the decay" {
   var model = Model.new(usual)
   for _ in 0..300 {
-    earlier = model.rate()
+    earlier = model.plain_rate(usual_decay)
     model.learn(parse_labeled("1"))
-    expect 0.0 < model.rate() < earlier
+    expect 0.0 < model.plain_rate(usual_decay) < earlier
   }
 
-  expect model.rate() == 0.25
+  expect model.plain_rate(usual_decay) == 0.25
 }
 
 test "it learns how often each word is positive" {
@@ -93,7 +94,9 @@ table Extreme | value: Value {
   zero        | 0.0
 }
 
-test "extreme events can't ruin the model" (examples: List<(Bool, List<(u8, Extreme)>)>) {
+test "extreme events leave the weights and losses finite, and a score from 0 to 1" (
+  examples: List<(Bool, List<(u8, Extreme)>)>,
+) {
   method = each(Method.plain(Int.max_value()), Method.adaptive)
   var model = Model.new(Settings { slots: 3, rate: 1000.0, method })
   for (is_positive, pairs) in examples {
