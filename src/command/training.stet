@@ -107,7 +107,11 @@ fn Run.handle_parsed(edit self, edit store: Store, take parsed: List<ParsedLine>
     invariant identical(@progress(trained_on(store.model, batch)), start.after(given[..at]))
     invariant answer.calls.size == start.questions(given[..at]).size
 
+    // The store is where some earlier line left it, as it has to be if a save fails.
+    invariant any count in 0..=at { start.after(given[..count]).is_in(store) }
+
     if @take_in(line, edit batch) is some(owed) {
+      // So this save has all of the lines up to this one.
       prove identical(@progress(trained_on(store.model, batch)), start.after(given[..at + 1]))
       proof questions_stay(given, at + 1, start.to_skip, start.leaves_out_bad)
       store.learn(replace(edit batch, []), @tracker.tally)
@@ -115,6 +119,8 @@ fn Run.handle_parsed(edit self, edit store: Store, take parsed: List<ParsedLine>
     }
   }
 
+  // With the last batch, the store catches up with all of the lines.
+  prove identical(given[..given.size], given)
   store.learn(batch, @tracker.tally)
 }
 
