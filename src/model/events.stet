@@ -61,11 +61,7 @@ fn parse_feature(field: [u8]) -> Feature {
 fn parse_features(fields: [[u8]], start: Size) -> List<Feature> {
   require start <= fields.size
   claim succeeds == every i in start..fields.size { is_feature(fields[i]) }
-  claim if succeeds {
-    result.size == fields.size - start
-      and every i in 0..result.size { spells(fields[start + i], result[i]) }
-  }
-
+  claim if succeeds { spell_all(fields, start, result) }
   claim if fails bad { is_first_bad_feature(fields, start, bad) }
 
   var features = List<Feature>()
@@ -89,9 +85,7 @@ pub fn parse_labeled(line: [u8]) -> Event fails BadField {
   spec has_label = words.size > 0 and is_label(words[0])
   claim succeeds == (has_label and every i in 1..words.size { is_feature(words[i]) })
   claim if succeeds {
-    result.is_positive == (words[0] == ['1'])
-      and result.features.size == words.size - 1
-      and every i in 0..result.features.size { spells(words[1 + i], result.features[i]) }
+    result.is_positive == (words[0] == ['1']) and spell_all(words, 1, result.features)
   }
 
   claim if fails bad {
@@ -114,10 +108,7 @@ pub fn parse_labeled(line: [u8]) -> Event fails BadField {
 pub fn parse_unlabeled(line: [u8]) -> List<Feature> fails BadField {
   spec words = line.words().list()
   claim succeeds == every i in 0..words.size { is_feature(words[i]) }
-  claim if succeeds {
-    result.size == words.size and every i in 0..words.size { spells(words[i], result[i]) }
-  }
-
+  claim if succeeds { spell_all(words, 0, result) }
   claim if fails bad { is_first_bad_feature(words, 0, bad) }
 
   parse_features(line.words().list(), 0)
