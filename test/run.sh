@@ -1,5 +1,5 @@
 #!/bin/sh
-# Runs README.md's example, and damages its log, with the built program, $PROGRAM.
+# Runs README.md's first example, and damages its log, with the built program, $PROGRAM.
 set -eu
 
 "$PROGRAM" init spam --adaptive
@@ -7,7 +7,7 @@ printf '1 free=2 winner=1\n0 meeting=1 agenda=1\n' | "$PROGRAM" train spam 2> er
 echo 'learned 2 events, 2 in all' | diff - err
 
 printf 'free=1 winner=1\nmeeting=1\n' | "$PROGRAM" score spam > scores
-awk 'NR == 1 && $1 > 0.5 || NR == 2 && $1 < 0.5 { right++ } END { exit right != 2 }' scores
+printf '0.5175483461982147\n0.48940766646722317\n' | diff - scores
 "$PROGRAM" status spam | grep -qx 'events 2'
 [ "$("$PROGRAM" weights spam | wc -l)" -eq 5 ]
 
