@@ -7,7 +7,7 @@ part proofs/training
 
 import io
 import system
-import model/bad_lines { ExactTracker, Tracker, Tally }
+import model/bad_lines { ExactTracker, Tally, Tracker }
 import model/events { Event, Feature }
 import model/logistic { Model, trained_on }
 import storage/store { Store }
