@@ -8,7 +8,7 @@ part proofs/training
 import io
 import system
 import model/bad_lines { ExactTracker, Tally, Tracker }
-import model/events { Event, Feature }
+import model/events { Event, Feature, Request }
 import model/logistic { Model, trained_on }
 import storage/store { Store }
 import ./input { Line, LineReader, are_lines_of }
@@ -39,17 +39,17 @@ fn Run.new(store: Store, resume_after: EventCount?, leaves_out_bad: Bool) -> Run
   Run { leaves_out_bad, to_skip, tracker: Tracker.resuming(store.tally, to_skip) }
 }
 
+fn Run.is_skipping(self) -> Bool { @to_skip > 0 }
+
 // A question that's left out or skipped has no score.
 type Answer = score(List<Feature>) | no_score
 
-// Adds an event to the batch, or counts a bad line. Returns the answer that's owed, if there is
-// one.
-fn Run.take_in(edit self, take line: ParsedLine, edit batch: List<Event>) -> Answer? {
-  is_skipping = @to_skip > 0
-  match take line {
-    :good(:blank) => none
-    :good(:learn(event)) => {
-      if is_skipping {
+// Adds an event to the batch, unless it's skipped. Returns any answer that's owed.
+fn Run.take_in_request(edit self, take request: Request, edit batch: List<Event>) -> Answer? {
+  match take request {
+    :blank => none
+    :learn(event) => {
+      if @is_skipping() {
         @to_skip -= 1
       } else {
         batch.push(event)
@@ -60,11 +60,20 @@ fn Run.take_in(edit self, take line: ParsedLine, edit batch: List<Event>) -> Ans
     }
 
     // While events are being skipped, the model is further on than the one that was asked.
-    :good(:score(_)) if is_skipping => if @leaves_out_bad { :no_score } else { none }
-    :good(:score(features)) => :score(features)
+    :score(features) => {
+      if not @is_skipping() { return :score(features) }
+      if @leaves_out_bad { :no_score } else { none }
+    }
+  }
+}
+
+// Does the same for any line. A bad one is reported, and is counted unless it's skipped.
+fn Run.take_in(edit self, take line: ParsedLine, edit batch: List<Event>) -> Answer? {
+  match take line {
+    :good(request) => @take_in_request(request, edit batch)
     :left_out(bad, is_question) => {
       messages.print(messages.for_bad_line(bad))
-      if not is_skipping { @tracker.note_bad_line() }
+      if not @is_skipping() { @tracker.note_bad_line() }
       if is_question { :no_score } else { none }
     }
   }
