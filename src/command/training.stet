@@ -118,7 +118,11 @@ fn Run.handle_parsed(edit self, edit store: Store, take parsed: List<ParsedLine>
 
     // The store is where some earlier line left it, as it has to be if a save fails.
     invariant any count in 0..=at { start.after(given[..count]).is_in(store) }
+    invariant if has_none_left_out(given) {
+      store.tally.total == @tracker.tally.total == old store.tally.total
+    }
 
+    proof one_more_line(start, given, at)
     if @take_in(line, edit batch) is some(owed) {
       // So this save has all of the lines up to this one.
       prove identical(@progress(trained_on(store.model, batch)), start.after(given[..at + 1]))

@@ -20,8 +20,6 @@ spec fn has_none_left_out(parsed: [ParsedLine]) -> Bool {
 
 // The tracker once `parsed` have been handled, apart from those up to the first `skipped` events.
 spec fn tracker_after(start: ExactTracker, parsed: [ParsedLine], skipped: Int) -> ExactTracker {
-  claim if has_none_left_out(parsed) { result.total == start.total }
-
   last = parsed.last() else return start
   earlier = parsed[..parsed.size - 1]
   tracker = tracker_after(start, earlier, skipped)

@@ -1,6 +1,28 @@
 // Lemmas for the claims about training.
 part of training
 
+// What the line at `at` adds to a run's progress. Without this, `handle_parsed` takes a long
+// search.
+proof fn one_more_line(start: Progress, parsed: [ParsedLine], at: Int) {
+  require 0 <= at < parsed.size, start.to_skip >= 0
+
+  spec earlier = start.after(parsed[..at])
+  spec expected = match parsed[at] {
+    :good(:learn(_)) if earlier.to_skip > 0 => Progress { ..earlier, to_skip: earlier.to_skip - 1 }
+    :good(:learn(event)) => Progress {
+      ..earlier,
+      model: trained_on(earlier.model, [event]),
+      tracker: earlier.tracker.after_event(),
+    }
+    :left_out(_, _) if earlier.to_skip == 0 => {
+      Progress { ..earlier, tracker: earlier.tracker.after_bad_line() }
+    }
+    else => earlier
+  }
+
+  claim identical(start.after(parsed[..at + 1]), expected)
+}
+
 proof fn questions_stay(parsed: [ParsedLine], count: Int, skipped: Int, leaves_out_bad: Bool) {
   require 0 <= count <= parsed.size
   claim questions_in(parsed[..count], skipped, leaves_out_bad)
